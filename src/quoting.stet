@@ -1,0 +1,87 @@
+// Separates what the learner typed in a reply from what their mail program added to it.
+
+import unicode
+
+// Mail programs wrap a long "On … wrote:" line over as many as this.
+const max_attribution_lines = 4
+
+// What Outlook calls the From field, in the header that it puts above an unmarked quotation.
+const from_labels: List<Text> = [
+  "From", "Von", "De", "Da", "Van", "Fra", "Från", "Od", "От", "差出人", "发件人", "보낸 사람",
+]
+
+// Returns the lines that the learner typed, trimmed, and without the blank ones.
+pub fn own_lines(text: Str) -> List<Str> {
+  lines = trimmed_lines(text)
+  var own = List<Str>()
+  for at, line in lines {
+    if ends_own_text(lines[at..]) { break }
+    if not line.is_empty() and not line.starts_with(">") { own.push(line) }
+  }
+
+  own
+}
+
+// Invisible characters are trimmed too, so that one can't hide a quotation mark.
+pub fn trimmed_lines(text: Str) -> List<Str> {
+  text.lines().map(line => unicode.trim_where(line, is_invisible))
+}
+
+fn is_invisible(c: Char) -> Bool { c.is_space() or unicode.is_default_ignorable(c) }
+
+// Whether nothing from the first of these lines on is the learner's.
+fn ends_own_text(rest: [Str]) -> Bool {
+  require not rest.is_empty()
+
+  is_divider(rest[0]) or starts_attribution(rest) or starts_copied_header(rest)
+}
+
+// A signature's start, or a rule such as "-----Original Message-----".
+fn is_divider(line: Str) -> Bool {
+  line == "--" or ["---", "___", "Sent from my "].any(start => line.starts_with(start))
+}
+
+// An attribution is "On … wrote:". In other languages it's known by a date or an address, and a
+// final colon. Some begin with the day of the month, which would otherwise pass for a grade.
+fn starts_attribution(rest: [Str]) -> Bool {
+  require not rest.is_empty()
+
+  first = unquoted(rest[0])
+  is_english = first.starts_with("On ")
+  is_dated = has_date_or_address(first)
+  if not is_english and not is_dated { return false }
+
+  for at, line in rest.first_items(max_attribution_lines) {
+    // A note directly above an attribution isn't the start of it.
+    if at > 0 and (line.is_empty() or unquoted(line).starts_with("On ")) { return false }
+    if line.ends_with("wrote:") or (is_dated and ends_with_colon(line)) { return true }
+  }
+
+  false
+}
+
+// Apple Mail quotes the attribution along with the message.
+fn unquoted(line: Str) -> Str {
+  unicode.split_prefix_where(line, c => c == '>' or is_invisible(c)).1
+}
+
+fn ends_with_colon(line: Str) -> Bool { line.ends_with(":") or line.ends_with("：") }
+
+fn has_date_or_address(line: Str) -> Bool {
+  shape = line.bytes.map(byte => if byte.is_digit() { u8('0') } else { byte })
+  ["0000", "0:00", "@"].any(pattern => shape.contains(pattern))
+}
+
+fn starts_copied_header(rest: [Str]) -> Bool {
+  [first, second, ..] = rest else return false
+  field_label(first) is some(label)
+    and from_labels.any(from => from == label)
+    and field_label(second) is not none
+}
+
+// Gmail marks a label that was bold, as in "*From:*".
+fn field_label(line: Str) -> Str? {
+  (label, value) = unicode.split_prefix_where(line, c => c is not ':' | '：')
+  if value.is_empty() { return none }
+  unicode.trim_where(label, c => c == '*' or c.is_space())
+}

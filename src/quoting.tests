@@ -1,0 +1,60 @@
+fn own(text: Str) -> Text { own_lines(text).join("|") }
+
+test "the learner's lines are kept, without the blank ones" {
+  expect own("\u{feff}\r\n  4 \r\n\r\nnearly forgot\u{a0}\r\n") == "4|nearly forgot"
+  expect own("") == ""
+}
+
+test "quoted lines are left out, wherever they are" {
+  quoted = each("> 2", ">2", ">> 2", "  > 2", "\u{a0}> 2", "\u{200b}> 2")
+  expect own("{quoted}\n4\n{quoted}\nnote\n{quoted}") == "4|note"
+}
+
+test "nothing is read from the start of an earlier message or a signature on" {
+  start = each(
+    "On Thu, 7 Jan 2027 at 08:00, Cards <cards@example.com> wrote:",
+    "On Thursday, Cards wrote:",
+    "On Thu, Jan 7, 2027 at 8:00 AM Cards <\ncards@example.com> wrote:",
+    "On Thursday, a sender with a long name\nthat goes on\nand on\nwrote:",
+    "> On Jan 7, 2027, at 08:00, Cards wrote:",
+    "Am 07.01.27 um 08:00 schrieb Cards:",
+    "Le 7 janv. 2027, Cards a écrit\u{a0}:",
+    "5. jan. 2027 kl. 08.00 skrev Cards\n<cards@example.com>:",
+    "4 января 2027 г., Cards пишет:",
+    "Cards <cards@example.com> 于2027年1月7日写道：",
+    "-----Original Message-----",
+    "________________________________",
+    "From: Cards\nSent: Thursday",
+    "*De :* Cards\n*Envoyé :* jeudi",
+    "-- ",
+    "Sent from my iPhone",
+  )
+
+  gap = each("\n", "\n\n")
+  expect own("4{gap}{start}{gap}2\n> 1\n3") == "4"
+  expect own("{start}{gap}2\n> 1\n3") == ""
+}
+
+test "a note that only resembles one of those is kept" {
+  note = each(
+    "On the tip of my tongue",
+    "From: my textbook",
+    "I wrote:",
+    "- plural is irregular",
+    "first seen in 2026",
+  )
+
+  expect own("3\n{note}\n\nOn Thursday, Cards wrote:\n> 1") == "3|{note}"
+}
+
+test "a note directly above the attribution is kept" {
+  expect own("3, seen in 2026\nOn the tip of my tongue\nOn Thursday, Cards wrote:\n1")
+    == "3, seen in 2026|On the tip of my tongue"
+}
+
+test "what is quoted makes no difference" (earlier: Text) {
+  quoted = earlier.lines().map(line => "> {line}").join("\n")
+  expect own("4\n\n{quoted}") == "4"
+  expect own(quoted) == ""
+  expect own("4\n\nOn Thursday, Cards wrote:\n{earlier}") == "4"
+}
