@@ -1,0 +1,62 @@
+// Reads the grade and the note from the text of a reply.
+
+import unicode
+import ./quoting
+import ./sm2 { Grade }
+
+// `note` is on one line, and is empty if there is none.
+pub data Answer { grade: Grade, note: Text }
+
+pub table Unclear | message: Str {
+  no_own_text     | "it has no new text above the quoted message"
+  no_grade        | "its new text doesn't begin with a grade from 0 to 5"
+  several_grades  | "it seems to give more than one grade"
+}
+
+// What may come between a grade and its note.
+const separators = ".,:;!-–—。，、：；！"
+
+// The grade has to begin the reply, since a digit further on may only be part of a sentence.
+pub fn read(text: Str) -> Answer {
+  lines = quoting.own_lines(text)
+  first = lines.first() else fail Unclear.no_own_text
+  (grade, rest) = split_grade(first) else fail Unclear.no_grade
+  if lines[1..].any(is_grade) or gives_another_grade(rest) { fail Unclear.several_grades }
+
+  note = [without_separator(rest)] + lines[1..]
+  Answer { grade, note: unicode.words(note.join(" ")).join(" ") }
+}
+
+// Returns the grade that begins a line, and what follows it. The digit may be in any script, as it
+// is when the keyboard is set to the language that's being learned.
+fn split_grade(line: Str) -> (Grade, Str)? {
+  start = without_label(line)
+  digit = try start.chars.first()
+  grade = try Grade.of(try unicode.digit_value(digit))
+  rest = start[digit.utf8_size()..]
+  if rest.chars.first() is some(next) and not is_separator(next) { return none }
+  (grade, rest)
+}
+
+fn without_label(line: Str) -> Str {
+  label = "grade"
+  if not line.first_bytes(label.size).equals_no_case_ascii(label) { return line }
+  unicode.split_prefix_where(line[label.size..], c => c == ':' or c.is_space()).1
+}
+
+// Whether the text after a grade puts it in doubt, as in "4.5", "3-4" or "3 or 4". Punctuation
+// followed by a word begins a note, which may then have any digits, as in "4, after 2 tries".
+fn gives_another_grade(rest: Str) -> Bool {
+  (gap, note) = unicode.split_prefix_where(rest, is_separator)
+  if note.chars.first() is some(first) and unicode.is_digit(first) { return true }
+  unicode.trim(gap).is_empty()
+    and unicode.split_where(note, c => not unicode.is_digit(c)).any(is_grade)
+}
+
+fn is_grade(text: Str) -> Bool {
+  split_grade(text) is some((_, rest)) and without_separator(rest).is_empty()
+}
+
+fn without_separator(text: Str) -> Str { unicode.split_prefix_where(text, is_separator).1 }
+
+fn is_separator(c: Char) -> Bool { c.is_space() or separators.chars.has(c) }
