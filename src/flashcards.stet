@@ -1,0 +1,68 @@
+// Writes a card as an email, with a tag by which its replies are recognized.
+
+import smtp
+import time { Date }
+import ./decks { Card }
+
+const tag_prefix = "vocab-"
+const date_size = "YYYY-MM-DD".size
+
+// Enough blank lines to keep the answer off the first screen.
+const gap_lines = 30
+
+const instructions = """
+  Reply with a grade as the first thing in your message. A note may follow it.
+
+    5 = perfect
+    4 = right, after a pause
+    3 = right, with difficulty
+    2 = wrong, but the answer felt easy
+    1 = wrong, but the answer was familiar
+    0 = no idea
+  """
+
+// Names one day's email for one card. It's in that email's Message-ID and in its subject.
+pub data Tag { card_id: Text, day: Date }
+
+pub Tag is Shown {
+  fn text(self) -> Text { "{tag_prefix}{@day}-{@card_id}" }
+}
+
+// Finds the last tag in a Message-ID or a subject.
+pub fn find_tag(text: Str) -> Tag? {
+  text.split_text(tag_prefix).list()[1..].filter_map(parse_tag).pop()
+}
+
+fn parse_tag(after_prefix: Str) -> Tag? {
+  date = after_prefix.first_bytes(date_size)
+  day = try Date.parse(date)
+  rest = try after_prefix[date.size..].strip_prefix("-")
+  Tag { card_id: try rest.split_in(ascii_set("@]")).first(), day }
+}
+
+// The learner's replies go back to `sender`.
+pub data Addresses { sender: smtp.Address, learner: smtp.Address }
+
+pub fn write(card: Card, note: Str, addresses: Addresses, day: Date, now: Moment) -> Text {
+  tag = Tag { card_id: card.id, day }
+  mail = smtp.Mail {
+    sender: smtp.Mailbox { name: "Flashcards", address: addresses.sender },
+    to: [smtp.Mailbox { name: "", address: addresses.learner }],
+    subject: "{card.front} [{tag}]",
+    text: body(card, note),
+    // This asks for no out-of-office replies (RFC 3834).
+    headers: [smtp.Header { name: "Auto-Submitted", value: "auto-generated" }],
+  }
+
+  var message = ""
+  mail.write(now, "{tag}", edit message) catch e { panic("a deck's cards are safe to mail: {e}") }
+  message
+}
+
+// Each side has a label, so that a card such as "3" can't pass for a grade even if a mail program
+// copies it into a reply with no quotation marks.
+fn body(card: Card, note: Str) -> Text {
+  gap = "\n".repeat(gap_lines)
+  note_line = if note.is_empty() { "" } else { "Your note: {note}\n" }
+  "Question: {card.front}\n{gap}Answer: {card.back}\n{note_line}\n{instructions}\n"
+}

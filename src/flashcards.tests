@@ -1,0 +1,59 @@
+import csv
+import extra/mime
+import ./answers
+
+fn thursday() -> Date { Date.of(2027, 1, 7) else panic("that's a date") }
+
+fn address(text: Str) -> smtp.Address { smtp.Address.parse(text) else panic("that's an address") }
+
+fn written(card: Card, note: Str = "") -> Text {
+  addresses = Addresses {
+    sender: address("cards@example.com"),
+    learner: address("ann@example.org"),
+  }
+
+  write(card, note, addresses, thursday(), thursday().start_of_day() + 8h)
+}
+
+test "a flashcard has its headers, both sides and the last note" {
+  text = written(Card { id: "0123456789ab", front: "niño", back: "child" }, "not nino")
+  expect text.is_ascii()
+
+  (message, problems) = mime.parse(text, mime.Limits {})
+  expect problems.is_empty()
+  expect message.headers.get_text("from") == "Flashcards <cards@example.com>"
+  expect message.headers.get_text("to") == "ann@example.org"
+  expect message.headers.get_text("date") == "Thu, 07 Jan 2027 08:00:00 +0000"
+  expect message.headers.get_text("subject") == "niño [vocab-2027-01-07-0123456789ab]"
+  expect message.headers.get_text("message-id") == "<vocab-2027-01-07-0123456789ab@example.com>"
+  expect message.text_strict().lines().filter(line => not line.is_empty())[..3]
+    == ["Question: niño", "Answer: child", "Your note: not nino"]
+}
+
+test "a tag is found in a Message-ID or a subject" {
+  tag = Tag { card_id: "0123456789ab", day: thursday() }
+  expect find_tag(each("{tag}@example.com", "Re: vocab-list [{tag}] (was: x)")) == tag
+  expect find_tag("vocab-2020-02-02-ffff [{tag}]") == tag
+  expect find_tag(each("", "vocab-", "vocab-2027-02-30-ab", "2027-01-07-ab")) is none
+}
+
+test "any card that a deck accepts can be mailed and recognized, and has no grade of its own" (
+  front: Text,
+  back: Text,
+  note: Text,
+) {
+  var file = csv.Writer.for_programs(',')
+  file.write_row(["front", "back"])
+  file.write_row([front, back])
+  deck = decks.parse("deck", file.take_text()) catch _ { return }
+
+  for id, card in deck.cards_by_id {
+    text = written(card, note)
+    (message, _) = mime.parse(text, mime.Limits {})
+    subject = message.headers.get_text("subject") else ""
+    expect find_tag(subject) == Tag { card_id: id, day: thursday() }
+
+    // A front such as "@:" makes the first line look like an attribution.
+    expect answers.read(message.text_strict()) fails :no_grade | :no_own_text
+  }
+}
