@@ -1,0 +1,40 @@
+// Splits a mailbox file into its messages.
+
+// `line` is where the message starts in the file, counting from 1.
+pub data Message { line: Int, bytes: List<u8> }
+
+// Calls `handle` with each message of an mbox file. A file with no "From " lines, such as an .eml
+// file, is one message.
+pub fn each_message(file: [u8], handle: fn(Message)) {
+  var message = Message { line: 1, bytes: [] }, line_number = 0
+  var rest = file.strip_prefix("\u{feff}") else file
+  while not rest.is_empty() {
+    (line, after) = rest.cut('\n')
+    rest = after else []
+    line_number += 1
+    if is_separator(line, rest) {
+      if not message.bytes.is_empty() { handle(message) }
+      message = Message { line: line_number, bytes: [] }
+    } else if not (message.bytes.is_empty() and line.trim().is_empty()) {
+      message.bytes.extend(unescaped(line))
+      message.bytes.push('\n')
+    }
+  }
+
+  if not message.bytes.is_empty() { handle(message) }
+}
+
+// Not every program escapes a "From " in a body, so a separator needs a header field after it.
+fn is_separator(line: [u8], rest: [u8]) -> Bool {
+  if not line.starts_with("From ") { return false }
+  name_size = rest.skip(0, field_name_bytes)
+  name_size > 0 and rest.get(name_size) == ':'
+}
+
+const field_name_bytes = ascii_set_where(byte => byte is '!'..='~' and byte != ':')
+
+// An mbox file adds a ">" to each line that begins "From ", ">From " and so on.
+fn unescaped(line: [u8]) -> [u8] {
+  marks = line.skip(0, ">")
+  if marks > 0 and line[marks..].starts_with("From ") { line[1..] } else { line }
+}
