@@ -1,0 +1,79 @@
+import ./sm2 { Grade }
+
+fn day(number: Int) -> Date {
+  Date.of(2027, 1, 1)?.plus_days(number - 1) else panic("that's a date")
+}
+
+fn review(id: Str, grade: Grade, asked: Int, answered: Int, note: Str = "") -> Review {
+  Review {
+    message_id: id,
+    front: "perro",
+    asked: day(asked),
+    answered: day(answered),
+    answer: Answer { grade, note },
+  }
+}
+
+fn after(reviews: [Review]) -> Schedule {
+  var schedule = Schedule.new()
+  _ = schedule.apply_all(reviews)
+  schedule
+}
+
+test "a new card is due at once, and a reviewed one when its interval has passed" {
+  expect Schedule.new().is_due("perro", day(1))
+
+  schedule = after([review("a", 4, 1, 1), review("b", 4, 2, 3)])
+  expect schedule.entries["perro"].due() == day(9)
+  expect not schedule.is_due("perro", day(8))
+  expect schedule.is_due("perro", day(each(9, 10, 5000)))
+}
+
+test "a due card needs one flashcard a day" {
+  var schedule = Schedule.new()
+  schedule.mark_written("perro", day(1))
+  expect not schedule.needs_flashcard("perro", day(1))
+  expect schedule.needs_flashcard("perro", day(2))
+  expect schedule.needs_flashcard("gato", day(1))
+}
+
+test "passing several copies of a card in one sitting counts once" {
+  var schedule = after([review("a", 5, 1, 3)])
+  expect schedule.apply_all([review("b", 5, 2, 3), review("c", 5, 3, 3), review("d", 5, 1, 9)])
+    == [Outcome.not_due, :not_due, :not_due]
+  expect schedule.entries == after([review("a", 5, 1, 3)]).entries
+}
+
+test "a grade under 3 counts even if the card isn't due" {
+  entry = after([review("a", 5, 1, 1), review("b", 5, 2, 2), review("c", 2, 2, 2)]).entries["perro"]
+  expect entry.progress.repetitions == 0 and entry.due() == day(3)
+}
+
+test "a Message-ID is applied once, whatever comes with it" {
+  var schedule = after([review("a", 5, 1, 1)])
+  expect schedule.apply_all([review("a", 0, 2, 2)]) == [Outcome.already_applied]
+  expect schedule == after([review("a", 5, 1, 1)])
+}
+
+test "a note is kept until there's another" {
+  first = [review("a", 4, 1, 1, "not pero"), review("b", 4, 2, 2)]
+  expect after(first).entries["perro"].note == "not pero"
+  expect after(first + [review("c", 1, 8, 8, "roll the r")]).entries["perro"].note == "roll the r"
+}
+
+test "a card can be reviewed on the calendar's last day" {
+  last = Date.of(9999, 12, 31) else panic("that's a date")
+  schedule = after([Review { ..review("a", 5, 1, 1), asked: last, answered: last }])
+  expect schedule.entries["perro"].due() is none
+  expect not schedule.is_due("perro", last)
+}
+
+type Few = Int where 0 <= it <= 9
+
+test "the same replies change nothing after a save" (steps: [(Few, Grade, Few, Few)]) {
+  reviews = steps.map(((id, grade, asked, delay)) => review("{id}", grade, asked, asked + delay))
+  once = after(reviews)
+  var twice = json.decode_saved<Schedule>(json.encode(once))
+  expect twice.apply_all(reviews).all(outcome => outcome is :already_applied)
+  expect twice == once
+}
