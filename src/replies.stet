@@ -1,0 +1,78 @@
+// Reads an email as a reply to a flashcard.
+
+import zone
+import extra/mime
+import ./answers { Answer }
+import ./flashcards { Tag }
+
+// `sent` is none if the reply has no readable Date.
+pub data Reply { message_id: Text, tag: Tag, sent: Moment?, answer: Answer }
+
+pub table Unreadable | message: Str {
+  no_flashcard       | "it doesn't answer a flashcard"
+  automatic          | "it was sent by a program"
+  no_message_id      | "it has no Message-ID, so it couldn't be told from a repeat"
+  damaged            | "it's damaged or incomplete"
+  no_plain_text      | "it has no plain text, so set your mail program to send that too"
+}
+
+// Returns none for a flashcard, since saving a whole conversation saves those too.
+pub fn read(bytes: [u8]) -> Reply? {
+  (message, problems) = mime.parse(bytes, mime.Limits {})
+  headers = message.headers
+  id = message_id(headers)
+  if id is some(own_id) and flashcards.find_tag(own_id) is not none { return none }
+
+  tag = answered_tag(headers) else fail Unreadable.no_flashcard
+  if is_automatic(headers) { fail Unreadable.automatic }
+  if not problems.is_empty() { fail Unreadable.damaged }
+  Reply {
+    message_id: id else fail Unreadable.no_message_id,
+    tag,
+    sent: sent_at(headers),
+    answer: answers.read(plain_text(message)),
+  }
+}
+
+pub fn message_id(headers: mime.Headers) -> Text? {
+  ids_in(headers, "message-id").first_where(id => not id.is_empty())
+}
+
+// The nearest flashcard in the conversation is the one answered. The subject is a last resort, for
+// mail services that replace a Message-ID.
+fn answered_tag(headers: mime.Headers) -> Tag? {
+  places = ids_in(headers, "in-reply-to")
+    + ids_in(headers, "references").reversed()
+    + [headers.get_text("subject") else ""]
+  places.filter_map(place => flashcards.find_tag(place)).first()
+}
+
+fn ids_in(headers: mime.Headers, field: Str) -> List<Text> {
+  mime.parse_message_ids(headers.get(field) else [])
+}
+
+// An out-of-office reply such as "2 weeks away" isn't a grade.
+fn is_automatic(headers: mime.Headers) -> Bool {
+  submitted = headers.get("auto-submitted") else return false
+  not submitted.lower_ascii().starts_with("no")
+}
+
+fn sent_at(headers: mime.Headers) -> Moment? {
+  zone.parse_email_date(try headers.get_text("date"))?.moment()
+}
+
+// The parts are read as one text, since a quotation can begin in one and go on in the next. For the
+// same reason, nothing is read after a part that's left out.
+fn plain_text(message: mime.Part) -> Text {
+  var texts = List<Text>()
+  for part in message.body_parts("text/plain") {
+    if part.headers.content_type() != "text/plain" or part.headers.file_name() is not none { break }
+
+    // A damaged encoding could lose a ">", whereas a wrong charset only garbles a note's accents.
+    _ = part.decoded_body_strict() catch _ { fail Unreadable.damaged }
+    texts.push(part.text_lossy())
+  }
+
+  if texts.is_empty() { fail Unreadable.no_plain_text }
+  texts.join("\n")
+}

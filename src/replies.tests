@@ -1,0 +1,81 @@
+import codec
+import time
+
+const id_field = "Message-ID: <r1@example.org>\n"
+const reply_field = "In-Reply-To: <vocab-2027-01-07-aaaa@example.com>\n"
+const fields = id_field + reply_field
+
+fn answer_of(message: Str) -> Answer? { read(message)?.answer }
+
+fn card_of(extra_fields: Str) -> Text? { read("{id_field}{extra_fields}\n4\n")?.tag.card_id }
+
+fn multipart(kind: Str, parts: [Str]) -> Text {
+  body = parts.map(part => "--b\n{part}\n").join("")
+  "{fields}Content-Type: multipart/{kind}; boundary=b\n\n{body}--b--\n"
+}
+
+test "a plain reply is read" {
+  thursday = time.Date.of(2027, 1, 7) else panic("that's a date")
+  expect read("{fields}Date: Thu, 7 Jan 2027 10:00:00 +0100\n\n4 easy\n\n> 2\n") == Reply {
+    message_id: "r1@example.org",
+    tag: Tag { card_id: "aaaa", day: thursday },
+    sent: thursday.start_of_day() + 9h,
+    answer: Answer { grade: 4, note: "easy" },
+  }
+}
+
+test "the card is found by In-Reply-To, then References, then the subject" {
+  references = "References: <vocab-2027-01-06-old@x>\n <vocab-2027-01-07-bbbb@x> <r0@x>\n"
+  subject = "Subject: =?utf-8?Q?Re:_ni=C3=B1o_[vocab-2027-?=\n =?utf-8?Q?01-07-cccc]?=\n"
+  expect card_of(subject + references + reply_field) == "aaaa"
+  expect card_of(subject + references + "In-Reply-To: <r0@x>\n") == "bbbb"
+  expect card_of(subject + "In-Reply-To: <replaced@x>\n") == "cccc"
+  expect card_of("Subject: Lunch?\n") fails Unreadable.no_flashcard
+}
+
+test "text is decoded before quotations are looked for" {
+  printable = "Content-Type: text/plain; charset=iso-8859-1\n"
+    + "Content-Transfer-Encoding: quoted-printable\n"
+  expect answer_of("{fields}{printable}\n=3E old =\n5\n3 ni=F1o\n")
+    == Answer { grade: 3, note: "niño" }
+
+  encoded = codec.base64("2\r\n\r\nOn Monday, Ann wrote:\r\n5\r\n")
+  expect answer_of("{fields}Content-Transfer-Encoding: base64\n\n{encoded}\n")?.grade == 2
+}
+
+test "HTML and attachments aren't read" {
+  html = "Content-Type: text/html\n\n5"
+  file = "Content-Disposition: {each("inline", "attachment")}; filename=old.txt\n\n5"
+  attached = "Content-Type: message/rfc822\n\nSubject: old\n\n5"
+  expect answer_of(multipart("alternative", ["\n1", html])) == Answer { grade: 1, note: "" }
+  expect read(multipart("mixed", ["\n> quoted", file, attached])) fails answers.Unclear.no_own_text
+  expect read("{fields}{html}") fails Unreadable.no_plain_text
+  expect read(multipart("mixed", [html, "\n5"])) fails Unreadable.no_plain_text
+}
+
+test "a quotation goes on into the next part" {
+  parts: [Str] = ["\nOn Monday, Ann wrote:", "Content-Type: image/png\n\nx", "\n5"]
+  expect read(multipart("mixed", parts)) fails answers.Unclear.no_own_text
+}
+
+test "a damaged reply is refused" {
+  expect read("{fields}Content-Transfer-Encoding: base64\n\nNAo*!N\n") fails Unreadable.damaged
+  expect read(multipart("mixed", ["\n4"]).trim_suffix("--b--\n")) fails Unreadable.damaged
+}
+
+test "a reply needs a Message-ID" {
+  expect read("{each("", "Message-ID: <>\n")}{reply_field}\n4\n") fails Unreadable.no_message_id
+}
+
+test "an automatic reply is refused" {
+  expect read("{fields}Auto-Submitted: auto-replied\n\n2 weeks away\n") fails Unreadable.automatic
+  expect answer_of("{fields}Auto-Submitted: No\n\n2\n")?.grade == 2
+}
+
+test "a flashcard isn't a reply" {
+  expect read("Message-ID: <vocab-2027-01-07-aaaa@example.com>\n\nQuestion: tres\n") is none
+}
+
+test "no header or body causes a panic" (header: List<u8>, body: List<u8>) {
+  _ = read(concat([fields, header, "\n\n", body])) catch _ { return }
+}
