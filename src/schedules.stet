@@ -38,6 +38,8 @@ pub fn Schedule.is_due(self, front: Str, day: Date) -> Bool {
   time.days_between(entry.reviewed, day) >= entry.progress.interval_days
 }
 
+pub fn Schedule.note(self, front: Str) -> Str { @entries.get(front)?.note else "" }
+
 pub fn Schedule.needs_flashcard(self, front: Str, today: Date) -> Bool {
   @is_due(front, today) and @last_written.get(front) != today
 }

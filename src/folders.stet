@@ -1,0 +1,79 @@
+// The folder that holds one deck: its settings, cards, schedule and outbox.
+
+import codec
+import error
+import file_changes
+import io
+import json { Json }
+import smtp
+import ./decks { Deck }
+import ./flashcards { Addresses, Tag }
+import ./schedules { Schedule }
+
+const deck_id_bytes = 8
+
+pub type Address = Text where smtp.Address.parse(it) is not none, "must be an email address"
+
+data Settings { deck_id: Text, to: Address, from: Address }
+Settings is Json { is_saved = true }
+
+pub data Contents { addresses: Addresses, deck: Deck, schedule: Schedule }
+
+// Keeps any cards that are there. The settings come last, since they mark the work as finished.
+pub fn create(folder: Path, to: Address, from: Address) {
+  io.make_folders(folder)
+  _lock = lock(folder)
+  if io.exists("{folder}/settings.json") { fail error.other("{folder} already has a deck") }
+  if not io.exists("{folder}/cards.csv") { io.save_new("{folder}/cards.csv", decks.empty_file) }
+
+  settings = Settings { deck_id: codec.hex(Random.bytes(deck_id_bytes)), to, from }
+  io.save_new("{folder}/settings.json", json.pretty(json.encode(settings)) + "\n")
+}
+
+// Hold this from `load` until the last save, so that two runs take turns.
+pub fn lock(folder: Path) -> io.Lock { io.lock("{folder}/") }
+
+pub fn load(folder: Path) -> Contents {
+  settings = load_settings(folder)
+  Contents {
+    addresses: Addresses { sender: to_smtp(settings.from), learner: to_smtp(settings.to) },
+    deck: load_deck("{folder}/cards.csv", settings.deck_id),
+    schedule: load_schedule("{folder}/schedule.json"),
+  }
+}
+
+fn to_smtp(address: Address) -> smtp.Address {
+  smtp.Address.parse(address) else panic("an Address has been parsed before")
+}
+
+fn load_settings(folder: Path) -> Settings {
+  path: Path = "{folder}/settings.json"
+  saved = io.read(path) catch io.Error { reason: :missing, .. } {
+    fail error.other("{folder} has no deck, so start one with `vocab init`")
+  }
+
+  json.decode_saved<Settings>(saved) catch e { fail error.other("{path}: {e}") }
+}
+
+fn load_deck(path: Path, deck_id: Str) -> Deck {
+  text = io.read_text(path)
+  decks.parse(deck_id, text) catch e { fail error.other("{path}: {e}") }
+}
+
+fn load_schedule(path: Path) -> Schedule {
+  saved = io.read(path) catch io.Error { reason: :missing, .. } { return Schedule.new() }
+  json.decode_saved<Schedule>(saved) catch e { fail error.other("{path}: {e}") }
+}
+
+pub fn save_schedule(folder: Path, schedule: Schedule) {
+  io.save("{folder}/schedule.json", json.pretty(json.encode(schedule)) + "\n")
+}
+
+pub fn save_flashcards(folder: Path, messages: [(Tag, Text)]) {
+  outbox = io.Folder.open_or_create("{folder}/outbox")
+  file_changes.save_many(batch => {
+    for (tag, message) in messages {
+      batch.stage(outbox, "{tag}.eml", file_changes.SaveOptions {}, add => add(message))
+    }
+  })
+}
