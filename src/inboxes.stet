@@ -1,0 +1,84 @@
+// Sorts the messages of mailbox files into reviews to apply and problems to report.
+
+import time { Date }
+import zone { Zone }
+import extra/mime
+import ./answers
+import ./decks { Deck }
+import ./mbox
+import ./replies { Reply }
+import ./schedules { Review, Schedule }
+
+// The learner's calendar, at the time of a run.
+pub data Calendar { zone: Zone, today: Date }
+
+// A message that wasn't understood.
+pub data Problem { file: Text, line: Int, subject: Text, reason: Text }
+
+table Mismatch     | message: Str {
+  unknown_card     | "its card isn't in this deck"
+  future_flashcard | "it answers a flashcard for a day that hasn't come"
+}
+
+data DatedReview { sent: Moment?, review: Review }
+
+pub type Inbox {
+  dated: List<DatedReview>,
+  pub readonly problems: List<Problem>,
+  pub readonly seen_before: Int,
+}
+
+pub fn Inbox.new() -> Inbox { Inbox { dated: [], problems: [], seen_before: 0 } }
+
+pub fn Inbox.add_mailbox(
+  edit self,
+  name: Str,
+  file: [u8],
+  deck: Deck,
+  schedule: Schedule,
+  calendar: Calendar,
+) {
+  mbox.each_message(file, message => {
+    // This comes first, so that an old reply isn't reported once its card has left the deck.
+    headers = mime.Headers.parse(message.bytes)
+    if replies.message_id(headers) is some(id) and schedule.applied.has(id) {
+      @seen_before += 1
+      return
+    }
+
+    @add_message(message.bytes, deck, calendar) catch e {
+      reason = match e {
+        replies.Unreadable(why) => why.message
+        answers.Unclear(why) => why.message
+        Mismatch(why) => why.message
+      }
+
+      subject = headers.get_text("subject") else ""
+      @problems.push(Problem { file: name, line: message.line, subject, reason })
+    }
+  })
+}
+
+// In the order that they were written, since a mailbox may have the newest first. Those with no
+// date come last.
+pub fn Inbox.reviews(self) -> List<Review> {
+  @dated
+    .sorted_by(each => (each.sent is none, each.sent else Moment.epoch()))
+    .map(each => each.review)
+}
+
+fn Inbox.add_message(edit self, bytes: [u8], deck: Deck, calendar: Calendar) {
+  reply = replies.read(bytes) else return
+  @dated.push(DatedReview { sent: reply.sent, review: to_review(reply, deck, calendar) })
+}
+
+fn to_review(reply: Reply, deck: Deck, calendar: Calendar) -> Review {
+  card = deck.cards_by_id.get(reply.tag.card_id) else fail Mismatch.unknown_card
+  asked = reply.tag.day
+  if asked > calendar.today { fail Mismatch.future_flashcard }
+
+  // A reply was written between its flashcard's day and today, whatever a wrong clock says.
+  dated = reply.sent.map(sent => calendar.zone.to_local(sent).date) else calendar.today
+  answered = max(asked, min(dated, calendar.today))
+  Review { message_id: reply.message_id, front: card.front, asked, answered, answer: reply.answer }
+}

@@ -1,0 +1,62 @@
+fn january(day: Int) -> Date { Date.of(2027, 1, day) else panic("that's a date") }
+
+fn deck(row: Str = "perro,dog") -> Deck {
+  decks.parse("test", "front,back\n{row}\n") catch _ { panic("that's a deck") }
+}
+
+fn reply(id: Str, date: Str, body: Str = "4", asked: Int = 7) -> Text {
+  card_id = deck().cards_by_id.keys()[0]
+  "From ann\nMessage-ID: <{id}>\nDate: {date}\nSubject: Re: perro\n"
+    + "In-Reply-To: <vocab-{january(asked)}-{card_id}@example.com>\n\n{body}\n\n"
+}
+
+// It's the 10th, in Tokyo.
+fn inbox_of(file: Str, cards: Deck, schedule: Schedule) -> Inbox {
+  tokyo = zone.parse_posix("JST-9") else panic("that's a zone")
+  var inbox = Inbox.new()
+  inbox.add_mailbox("in", file, cards, schedule, Calendar { zone: tokyo, today: january(10) })
+  inbox
+}
+
+fn reviews_of(file: Str) -> List<Review> { inbox_of(file, deck(), Schedule.new()).reviews() }
+
+fn answered(date: Str) -> Date { reviews_of(reply("a", date))[0].answered }
+
+test "a review is on the day of its reply, where the learner is" {
+  expect answered("7 Jan 2027 14:59 +0000") == january(7)
+  expect answered("7 Jan 2027 15:00 +0000") == january(8)
+}
+
+test "a wrong or missing date can't put a review before its flashcard or after today" {
+  expect answered(each("1 Jan 1970 00:00 +0000", "1 Jan 0000 00:00 +0000")) == january(7)
+  expect answered(each("31 Dec 9999 23:59 +0000", "soon", "")) == january(10)
+}
+
+test "reviews are in the order they were written, and ties keep the file's order" {
+  file = reply("undated", "")
+    + reply("late", "8 Jan 2027 09:00 +0000")
+    + reply("tie", "8 Jan 2027 09:00 +0000")
+    + reply("early", "8 Jan 2027 10:00 +0200")
+  expect reviews_of(file).map(review => review.message_id) == ["early", "late", "tie", "undated"]
+}
+
+test "each problem says where it is, and the other replies are still read" {
+  file = reply("a", "", body: "easy") + reply("b", "") + reply("c", "", asked: 11)
+  inbox = inbox_of(file, deck(), Schedule.new())
+  expect inbox.reviews().map(review => review.message_id) == ["b"]
+  expect inbox.problems.map(each => "{each.file}:{each.line} {each.subject}: {each.reason}") == [
+    "in:1 Re: perro: {answers.Unclear.no_grade.message}",
+    "in:17 Re: perro: {Mismatch.future_flashcard.message}",
+  ]
+}
+
+test "a reply to a card that has gone is reported, unless it was applied before" {
+  file = reply("a", "")
+  var schedule = Schedule.new()
+  expect inbox_of(file, deck("gato,cat"), schedule).problems.map(each => each.reason)
+    == [Mismatch.unknown_card.message]
+
+  _ = schedule.apply_all(reviews_of(file))
+  inbox = inbox_of(file, deck("gato,cat"), schedule)
+  expect inbox.problems.is_empty() and inbox.seen_before == 1
+}
