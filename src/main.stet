@@ -4,18 +4,21 @@ import cli
 import io
 import system
 import time { Date }
-import zone { Zone }
-import ./flashcards { Tag }
+import zone
+import ./decks { Deck }
+import ./flashcards { Addresses, Tag }
 import ./folders { Address }
+import ./inboxes { Calendar, Inbox }
 import ./reports
+import ./schedules { Schedule }
 
 // Writes flashcards as emails, and schedules them from your graded replies.
 data Options { command: Command }
 
 type Command =
-  | init(folder: cli.File, Init)  // start a deck in a folder
-  | run(folder: cli.File, Run)    // write the flashcards that are due
-  | list(folder: cli.File)        // show each card's schedule
+  | init(folder: cli.File, Init)                           // start a deck in a folder
+  | run(folder: cli.File, mailboxes: List<cli.File>, Run)  // apply replies, and write what's due
+  | list(folder: cli.File)                                 // show each card's schedule
 
 data Init {
   to: Address,     // where flashcards go
@@ -30,6 +33,7 @@ Options is cli.Cli { command as "COMMAND" }
 Init is cli.Cli { to as "--to ADDRESS", from as "--from ADDRESS" }
 Run is cli.Cli { today as "--today DATE" }
 
+const exit_not_understood: u8 = 1
 const exit_stopped: u8 = 2
 
 fn init(folder: Path, options: Init) -> u8 {
@@ -38,13 +42,48 @@ fn init(folder: Path, options: Init) -> u8 {
   0
 }
 
-fn run(folder: Path, options: Run) -> u8 {
+fn run(folder: Path, mailboxes: [cli.File], options: Run) -> u8 {
   _lock = folders.lock(folder)
+  contents = folders.load(folder)
   now = Clock.now()
-  today = options.today else zone.local(system.time_zone()).to_local(now).date
-  folders.Contents { addresses, deck, schedule: saved } = folders.load(folder)
+  calendar = local_calendar(now, options.today)
+  var schedule = contents.schedule, inbox = Inbox.new()
+  for mailbox in mailboxes {
+    inbox.add_mailbox(mailbox.text(), io.read(mailbox.path()), contents.deck, schedule, calendar)
+  }
 
-  var schedule = saved, batch = List<(Tag, Text)>()
+  reviews = inbox.reviews()
+  outcomes = schedule.apply_all(reviews)
+  batch = next_batch(contents.deck, contents.addresses, edit schedule, calendar.today, now)
+
+  // The schedule says that the batch was written, so it's saved last. After a crash in between, the
+  // next run writes the same files again.
+  folders.save_flashcards(folder, batch)
+  folders.save_schedule(folder, schedule)
+
+  for problem in inbox.problems { io.print_error(reports.problem_line(problem)) }
+  for at, review in reviews {
+    if reports.review_line(review, outcomes[at]) is some(line) { Console.print(line) }
+  }
+
+  if not mailboxes.is_empty() { Console.print(reports.reply_totals(inbox, outcomes)) }
+  Console.print("Wrote {batch.size.with_noun("flashcard", "flashcards")} for {calendar.today}.")
+  if inbox.problems.is_empty() { 0 } else { exit_not_understood }
+}
+
+fn local_calendar(now: Moment, today: Date?) -> Calendar {
+  local = zone.local(system.time_zone())
+  Calendar { zone: local, today: today else local.to_local(now).date }
+}
+
+fn next_batch(
+  deck: Deck,
+  addresses: Addresses,
+  edit schedule: Schedule,
+  today: Date,
+  now: Moment,
+) -> List<(Tag, Text)> {
+  var batch = List<(Tag, Text)>()
   for card_id, card in deck.cards_by_id {
     if not schedule.needs_flashcard(card.front, today) { continue }
     message = flashcards.write(card, schedule.note(card.front), addresses, today, now)
@@ -52,12 +91,7 @@ fn run(folder: Path, options: Run) -> u8 {
     schedule.mark_written(card.front, today)
   }
 
-  // The schedule says that these were written, so it's saved after them. After a crash in between,
-  // the next run writes the same files again.
-  folders.save_flashcards(folder, batch)
-  folders.save_schedule(folder, schedule)
-  Console.print("Wrote {batch.size.with_noun("flashcard", "flashcards")} for {today}.")
-  0
+  batch
 }
 
 fn list(folder: Path) -> u8 {
@@ -71,7 +105,7 @@ fn main() -> u8 {
   {
     match options.command {
       :init(folder, init_options) => init(folder.path(), init_options)
-      :run(folder, run_options) => run(folder.path(), run_options)
+      :run(folder, mailboxes, run_options) => run(folder.path(), mailboxes, run_options)
       :list(folder) => list(folder.path())
     }
   } catch e {

@@ -1,6 +1,7 @@
 // These tests run the real main on a simulated machine.
 import server/scenarios {
-  CommandResult, check_all_or_nothing, read_file, remove_file, run_command, write_file,
+  CommandResult, check_all_or_nothing, check_concurrent, read_file, remove_file, run_command,
+  write_file,
 }
 
 const settings = `{"deck_id":"test","to":"ann@example.org","from":"cards@example.com"}`
@@ -16,6 +17,24 @@ fn flashcard_path(day: Str, card_id: Str) -> Text { "es/outbox/vocab-{day}-{card
 // Replies that are already in mailboxes depend on these ids, so they mustn't change.
 const perro = "f18d007182e1"
 const nino = "7699ba9a0e56"
+
+// A reply on the flashcard's own day, with an old grade quoted below it.
+fn reply(id: Str, card_id: Str, day: Int, text: Str) -> Text {
+  """
+    From ann@example.org
+    Message-ID: <{id}@example.org>
+    In-Reply-To: <vocab-2027-01-{day.zero_pad(2)}-{card_id}@example.com>
+    Date: {day} Jan 2027 12:00 +0000
+    Subject: Re: a card
+
+    {text}
+
+    On Monday, Ann wrote:
+    > 5
+
+
+    """
+}
 
 test "init starts an empty deck, once" with scenarios {
   with_deck(() => {
@@ -72,7 +91,89 @@ test "list shows new cards" with scenarios {
   })
 }
 
+test "replies reschedule their cards, and a note comes back with its card" with scenarios {
+  with_deck(() => {
+    _ = run_command("run es --today 2027-01-07")
+    write_file("thu", reply("a", perro, 7, "5") + reply("b", nino, 7, "4"))
+    write_file("fri", reply("c", perro, 8, "4") + reply("d", nino, 8, "1, not nino"))
+    expect run_command("run es fri thu --today 2027-01-09").stdout.lines() == [
+      "perro: grade 5, next due 2027-01-08",
+      "niño: grade 4, next due 2027-01-08",
+      "perro: grade 4, next due 2027-01-14",
+      "niño: grade 1, next due 2027-01-09",
+      "Replies: 4 new, 0 seen before, 0 not understood.",
+      "Wrote 1 flashcard for 2027-01-09.",
+    ]
+
+    expect read_file(flashcard_path("2027-01-09", nino))?.contains("Your note: not nino") == true
+    expect run_command("list es").stdout.lines() == [
+      "card   due         interval  repetitions  ease  note",
+      "perro  2027-01-14         6            2  2.60",
+      "niño   2027-01-09         1            0  1.96  not nino",
+    ]
+  })
+}
+
+test "running twice on the same file gives the same schedule" with scenarios {
+  with_deck(() => {
+    write_file(
+      "in",
+      reply("a", perro, 7, "5") + reply("b", perro, 7, "4") + reply("c", nino, 7, "0"),
+    )
+    expect run_command("run es in in --today 2027-01-07").stdout.lines() == [
+      "perro: grade 5, next due 2027-01-08",
+      "perro: grade 4, not counted, since that review was already graded",
+      "niño: grade 0, next due 2027-01-08",
+      "Replies: 3 new, 3 seen before, 0 not understood.",
+      "Wrote 0 flashcards for 2027-01-07.",
+    ]
+
+    saved = read_file("es/schedule.json")
+    expect run_command("run es in --today 2027-01-07").stdout.lines()
+      == ["Replies: 0 new, 3 seen before, 0 not understood.", "Wrote 0 flashcards for 2027-01-07."]
+    expect read_file("es/schedule.json") == saved
+  })
+}
+
+test "a reply that isn't understood is reported, and changes nothing" with scenarios {
+  with_deck(() => {
+    _ = run_command("run es --today 2027-01-07")
+    saved = read_file("es/schedule.json")
+    write_file("in", reply("a", perro, 7, "").replace("a card", "=?utf-8?Q?=1B[1m=0A?="))
+    expect run_command("run es in --today 2027-01-07") == CommandResult {
+      exit_code: 1,
+      stdout: "Replies: 0 new, 0 seen before, 1 not understood.\n"
+        + "Wrote 0 flashcards for 2027-01-07.\n",
+      stderr: "in:1: skipped \"Re: \u{fffd}[1m\u{fffd}\": "
+        + "it has no new text above the quoted message\n",
+    }
+
+    expect read_file("es/schedule.json") == saved
+  })
+}
+
+test "a missing mailbox stops the run before anything changes" with scenarios {
+  with_deck(() => {
+    write_file("in", reply("a", perro, 7, "5"))
+    expect run_command("run es in typo --today 2027-01-07")
+      == CommandResult { exit_code: 2, stderr: "vocab: \"typo\": no such file or folder\n" }
+    expect read_file("es/schedule.json") is none
+  })
+}
+
 // A crash may leave part of a batch in the outbox, which is compared after the second run.
-test "whatever fails, a second run finishes the day's batch" with scenarios {
-  with_deck(() => check_all_or_nothing("run es --today 2027-01-07", reads: ["list es"]))
+test "whatever fails, a second run finishes the day's work" with scenarios {
+  with_deck(() => {
+    write_file("in", reply("a", perro, 6, "2"))
+    check_all_or_nothing("run es {each("", "in")} --today 2027-01-07", reads: ["list es"])
+  })
+}
+
+test "two commands at once act as if one ran after the other" with scenarios {
+  with_deck(() => {
+    write_file("one", reply("a", perro, 7, "5"))
+    write_file("two", reply("b", nino, 7, "2") + reply("a", perro, 7, "5"))
+    other = each("run es two --today 2027-01-07", "list es")
+    check_concurrent("run es one --today 2027-01-07", other, reads: ["list es"])
+  })
 }

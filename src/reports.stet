@@ -3,7 +3,31 @@
 import printf
 import unicode
 import ./decks { Card, Deck }
-import ./schedules { Entry, Schedule }
+import ./inboxes { Inbox, Problem }
+import ./schedules { Entry, Outcome, Review, Schedule }
+
+pub fn problem_line(problem: Problem) -> Text {
+  printf.replace_control_chars(
+    "{problem.file}:{problem.line}: skipped \"{problem.subject}\": {problem.reason}"
+  )
+}
+
+// Returns none for a repeat, which is only counted.
+pub fn review_line(review: Review, outcome: Outcome) -> Text? {
+  effect = match outcome {
+    :rescheduled(entry) => "next due {due_text(entry)}"
+    :not_due => "not counted, since that review was already graded"
+    :already_applied => return none
+  }
+
+  "{printf.replace_control_chars(review.front)}: grade {review.answer.grade}, {effect}"
+}
+
+pub fn reply_totals(inbox: Inbox, outcomes: [Outcome]) -> Text {
+  repeats = outcomes.count(outcome => outcome is :already_applied)
+  "Replies: {outcomes.size - repeats} new, {inbox.seen_before + repeats} seen before, "
+    + "{inbox.problems.size} not understood."
+}
 
 pub fn card_table(deck: Deck, schedule: Schedule) -> Text {
   var rows: List<List<Text>> = [["card", "due", "interval", "repetitions", "ease", "note"]]
