@@ -1,0 +1,112 @@
+#!/usr/bin/env python3
+"""Plays a learner for 120 days against the built program.
+
+Python's own libraries read the flashcards and write the mailbox, and the schedule is compared with
+a plain SM-2 in exact fractions. Every reply quotes a different grade from its own.
+"""
+import email
+import email.message
+import email.policy
+import mailbox
+import math
+import os
+import random
+import subprocess
+from datetime import date, datetime, time, timedelta, timezone
+from fractions import Fraction
+from pathlib import Path
+
+WORDS = ["perro", "niño", "犬", "собака", "كلب", "3", "¿qué tal?", "muy " * 40 + "largo"]
+QUOTATIONS = [
+    "> {old}\n>\n> {card}",
+    "On Thu, Jan 7, 2027 at 8:00 AM Ann <\nann@example.org> wrote:\n\n{old}\n{card}",
+    "{old}. jan. 2027 kl. 08:00 skrev Ann <ann@example.org>:\n{old}\n{card}",
+    "-----Original Message-----\nFrom: Ann\n\n{old}\n{card}",
+]
+rng = random.Random(1)
+
+
+def vocab(*args, code=0):
+    done = subprocess.run(
+        [os.environ["PROGRAM"], *args],
+        capture_output=True,
+        encoding="utf-8",
+        env={**os.environ, "TZ": "UTC"},
+    )
+    assert done.returncode == code, done
+    return done
+
+
+class Model:
+    def __init__(self):
+        self.repetitions, self.interval, self.ease, self.due = 0, 0, Fraction("2.5"), date.min
+
+    def review(self, grade, day):
+        if grade < 3:
+            self.repetitions, self.interval = 0, 1
+        else:
+            grown = math.floor(self.interval * self.ease + Fraction(1, 2))
+            self.interval = {0: 1, 1: 6}.get(self.repetitions, grown)
+            self.repetitions += 1
+        change = Fraction("0.1") - (5 - grade) * (Fraction("0.08") + (5 - grade) * Fraction("0.02"))
+        self.ease = max(self.ease + change, Fraction("1.3"))
+        self.due = day + timedelta(self.interval)
+
+
+def take_flashcards():
+    flashcards = {}
+    for path in sorted(Path("deck/outbox").iterdir()):
+        message = email.message_from_bytes(path.read_bytes(), policy=email.policy.default)
+        assert not message.defects and message["To"] == "ann@example.org"
+        flashcards[message["Subject"].rsplit(" [", 1)[0]] = message
+        path.unlink()
+    return flashcards
+
+
+def reply_to(flashcard, text, old_grade, day):
+    reply = email.message.EmailMessage()
+    reply["Message-ID"] = f"<{rng.getrandbits(64)}@example.org>"
+    reply["Date"] = datetime.combine(day, time(12), timezone.utc)
+    reply["Subject"] = "Re: " + flashcard["Subject"]
+    if rng.random() < 0.7:
+        reply["In-Reply-To"] = flashcard["Message-ID"]
+    quotation = rng.choice(QUOTATIONS).format(old=old_grade, card=flashcard["Subject"])
+    reply.set_content(
+        f"{text}\n\n{quotation}\n",
+        charset=rng.choice(["utf-8", "gb18030"]),
+        cte=rng.choice(["quoted-printable", "base64"]),
+    )
+    if rng.random() < 0.5:
+        reply.add_alternative(f"<blockquote>{old_grade}</blockquote>", subtype="html")
+    return reply
+
+
+vocab("init", "deck", "--to", "ann@example.org")
+with open("deck/cards.csv", "a", encoding="utf-8") as cards:
+    cards.writelines(f"{word},its meaning\n" for word in WORDS)
+
+models = {word: Model() for word in WORDS}
+saved = mailbox.mbox("replies.mbox")
+blank_replies = 0
+for day in (date(2027, 1, 7) + timedelta(n) for n in range(120)):
+    done = vocab("run", "deck", "replies.mbox", "--today", str(day), code=min(blank_replies, 1))
+    assert done.stderr.count("no new text") == blank_replies == len(done.stderr.splitlines())
+
+    flashcards = take_flashcards()
+    assert set(flashcards) == {word for word in WORDS if models[word].due <= day}, day
+    for word, flashcard in flashcards.items():
+        grade = rng.choice([0, 1, 2, 3, 3, 4, 4, 4, 5, 5, 5])
+        text = rng.choice([None, "", f"{grade}", f"{grade}", f"{grade} - casi\nFrom memory"])
+        saved.add(flashcard)
+        if text is not None:
+            saved.add(reply_to(flashcard, text, (grade + 3) % 6, day))
+        if text:
+            models[word].review(grade, day)
+        blank_replies += text == ""
+    saved.flush()
+
+vocab("run", "deck", "replies.mbox", "--today", str(day), code=1)
+for word, row in zip(WORDS, vocab("list", "deck").stdout.splitlines()[1:], strict=True):
+    model = models[word]
+    expected = f"{model.due} {model.interval} {model.repetitions} {float(model.ease):.2f}"
+    assert row.removeprefix(word).split()[:4] == expected.split(), (row, expected)
