@@ -11,7 +11,8 @@ const date_size = "YYYY-MM-DD".size
 const gap_lines = 30
 
 const instructions = """
-  Reply with a grade as the first thing in your message. A note may follow it.
+  Recall the answer, and scroll down to check it. Then reply with a grade as
+  the first thing in your message. A note may follow it.
 
     5 = perfect
     4 = right, after a pause
@@ -60,9 +61,10 @@ pub fn write(card: Card, note: Str, addresses: Addresses, day: Date, now: Moment
 }
 
 // Each side has a label, so that a card such as "3" can't pass for a grade even if a mail program
-// copies it into a reply with no quotation marks.
+// copies it into a reply with no quotation marks. The instructions come before the answer to keep
+// it out of an inbox's preview, which skips blank lines.
 fn body(card: Card, note: Str) -> Text {
   gap = "\n".repeat(gap_lines)
   note_line = if note.is_empty() { "" } else { "Your note: {note}\n" }
-  "Question: {card.front}\n{gap}Answer: {card.back}\n{note_line}\n{instructions}\n"
+  "Question: {card.front}\n\n{instructions}\n{gap}Answer: {card.back}\n{note_line}"
 }

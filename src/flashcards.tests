@@ -26,8 +26,11 @@ test "a flashcard has its headers, both sides and the last note" {
   expect message.headers.get_text("date") == "Thu, 07 Jan 2027 08:00:00 +0000"
   expect message.headers.get_text("subject") == "niño [vocab-2027-01-07-0123456789ab]"
   expect message.headers.get_text("message-id") == "<vocab-2027-01-07-0123456789ab@example.com>"
-  expect message.text_strict().lines().filter(line => not line.is_empty())[..3]
-    == ["Question: niño", "Answer: child", "Your note: not nino"]
+
+  lines = message.text_strict().lines().filter(line => not line.is_empty()).map(line => "{line}")
+  expect lines[0] == "Question: niño"
+  expect lines.last_items(2) == ["Answer: child", "Your note: not nino"]
+  expect not lines.join(" ").first_bytes(250).contains("child")
 }
 
 test "a tag is found in a Message-ID or a subject" {
