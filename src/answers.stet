@@ -18,6 +18,14 @@ const separators = ".,:;!-–—。，、：；！"
 
 // The grade has to begin the reply, since a digit further on may only be part of a sentence.
 pub fn read(text: Str) -> Answer {
+  claim if succeeds {
+    any at, line in quoting.trimmed_lines(text) {
+      quoting.is_new_text(quoting.trimmed_lines(text), at)
+        and split_grade(line) is some((written, _))
+        and written == result.grade
+    }
+  }
+
   lines = quoting.own_lines(text)
   first = lines.first() else fail Unclear.no_own_text
   (grade, rest) = split_grade(first) else fail Unclear.no_grade

@@ -10,11 +10,31 @@ const from_labels: List<Text> = [
   "From", "Von", "De", "Da", "Van", "Fra", "Från", "Od", "От", "差出人", "发件人", "보낸 사람",
 ]
 
+// The rule in the spec's words. `own_lines` leaves out more than this does.
+pub spec fn is_new_text(lines: [Str], at: Int) -> Bool {
+  0 <= at < lines.size
+    and not lines[at].starts_with(">")
+    and every above in lines[..at] { not is_on_wrote(above) }
+}
+
+spec fn is_on_wrote(line: Str) -> Bool { line.starts_with("On ") and line.ends_with("wrote:") }
+
 // Returns the lines that the learner typed, trimmed, and without the blank ones.
 pub fn own_lines(text: Str) -> List<Str> {
+  claim every line in result {
+    any at, candidate in trimmed_lines(text) {
+      candidate == line and is_new_text(trimmed_lines(text), at)
+    }
+  }
+
   lines = trimmed_lines(text)
   var own = List<Str>()
   for at, line in lines {
+    invariant every above in lines[..at] { not is_on_wrote(above) }
+    invariant every kept in own {
+      any place, candidate in lines { candidate == kept and is_new_text(lines, place) }
+    }
+
     if ends_own_text(lines[at..]) { break }
     if not line.is_empty() and not line.starts_with(">") { own.push(line) }
   }
@@ -45,6 +65,7 @@ fn is_divider(line: Str) -> Bool {
 // final colon. Some begin with the day of the month, which would otherwise pass for a grade.
 fn starts_attribution(rest: [Str]) -> Bool {
   require not rest.is_empty()
+  claim if is_on_wrote(rest[0]) { result }
 
   first = unquoted(rest[0])
   is_english = first.starts_with("On ")

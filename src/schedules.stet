@@ -47,12 +47,57 @@ pub fn Schedule.needs_flashcard(self, front: Str, today: Date) -> Bool {
 pub fn Schedule.mark_written(edit self, front: Str, today: Date) { @last_written[front] = today }
 
 pub fn Schedule.apply_all(edit self, reviews: [Review]) -> List<Outcome> {
+  claim result.size == reviews.size
+  claim every review in reviews { @applied.has(review.message_id) }
+  claim if every review in reviews { (old @applied).has(review.message_id) } {
+    identical(self, old self)
+  }
+
   var outcomes = List<Outcome>()
   for review in reviews { outcomes.push(@apply(review)) }
   outcomes
 }
 
+// Applying the same replies again leaves the schedule exactly as it was.
+pub fn twice_is_once(take schedule: Schedule, reviews: [Review]) -> ProofOnly<Bool> {
+  claim result
+
+  _ = schedule.apply_all(reviews)
+  spec once = schedule
+  _ = schedule.apply_all(reviews)
+  proof_only(identical(schedule, once))
+}
+
 fn Schedule.apply(edit self, review: Review) -> Outcome {
+  spec is_new = not (old @applied).has(review.message_id)
+  spec grade = review.answer.grade
+  claim @applied.has(review.message_id)
+  claim if not is_new { identical(self, old self) }
+  claim every other: Text {
+    other == review.front or @entries.get(other) == (old @entries).get(other)
+  }
+
+  claim if is_new and grade < 3 {
+    @entries.get(review.front) is some(entry)
+      and entry.progress.repetitions == 0
+      and entry.progress.interval_days == 1
+  }
+
+  claim if is_new and (old self).is_due(review.front, review.asked) {
+    @entries.get(review.front) is some(entry)
+      and entry.progress
+        == ((old @entries).get(review.front)?.progress else Progress.new()).after(grade)
+  }
+
+  // Once a flashcard has been graded, passing it again can't put its card further off.
+  claim if grade >= 3 and not (old self).is_due(review.front, review.asked) {
+    identical(@entries, old @entries)
+  }
+
+  claim if result is :rescheduled(_) and review.asked <= review.answered {
+    not @is_due(review.front, review.asked)
+  }
+
   if @applied.has(review.message_id) { return :already_applied }
   @applied.add(review.message_id)
 

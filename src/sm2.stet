@@ -15,6 +15,7 @@ pub type Progress {
 }
   claim @ease >= 1.3
   claim @repetitions >= 0 and @interval_days >= 0
+  claim @repetitions == 0 or @interval_days >= 1
 
 pub Progress is Json, Equal
 
