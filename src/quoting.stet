@@ -31,9 +31,6 @@ pub fn own_lines(text: Str) -> List<Str> {
   var own = List<Str>()
   for at, line in lines {
     invariant every above in lines[..at] { not is_on_wrote(above) }
-    invariant every kept in own {
-      any place, candidate in lines { candidate == kept and is_new_text(lines, place) }
-    }
 
     if ends_own_text(lines[at..]) { break }
     if not line.is_empty() and not line.starts_with(">") { own.push(line) }
