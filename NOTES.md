@@ -20,3 +20,34 @@
 5. A reply changes only the card that it answers.
 6. A reply that can't be understood is reported and changes nothing. No grade is guessed.
 7. A crash, or two runs at once, never loses my progress or a day's flashcards.
+
+## Other rules
+Reading a reply:
+- The grade begins the first line of new text, after an optional "Grade:". It may be a digit of any
+  script. `4.5`, `3-4`, `3 or 4`, `4/5` and a second line that's only a grade are all reported.
+- Punctuation or a line break after the grade starts a note, which may have digits.
+- New text ends at an "On … wrote:" line even if that's quoted or wrapped, so a grade typed at the
+  bottom of such a reply is reported. It also ends at a dated line that ends with a colon, a copied
+  From header, a rule of dashes or underscores, and a signature.
+- A reply is reported if it has only HTML, has no Message-ID, is damaged, is automatic, or answers a
+  flashcard for a later day than today. So is mail that answers no card in the deck.
+- A reported reply isn't remembered, so it's reported on each run until it's mended or removed.
+- Flashcards in the mailbox are passed over in silence. A reply's sender isn't checked.
+- A reply's card is found by In-Reply-To, then References, then the tag in the subject.
+
+Scheduling:
+- A new card is due at once, with an ease of 2.5. There's no daily limit on cards.
+- Intervals are 1 day, 6 days, and then the last interval times the ease from before the grade,
+  rounded to the nearest day, with halves going up.
+- Replies in one run are applied in the order of their Date headers, with undated ones last.
+- An interval counts from the reply's date in the local time zone, but never from before its
+  flashcard's day or after today. An undated reply counts from today.
+- A card keeps its latest note until a counted reply has another.
+
+Cards and files:
+- cards.csv needs the columns front and back. A blank side, a control character or a repeated front
+  stops the run.
+- A card is known by its front, apart from spacing and how accents are encoded. Changing the front
+  starts a new card. A card that's removed and put back keeps its progress.
+- After a crash, a flashcard may be written a second time, with the same name and Message-ID.
+- A mailbox file is read into memory whole, and is never changed.
