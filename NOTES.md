@@ -9,6 +9,10 @@
    3 always counts.
 3. **Which day is "the next batch" for?** Here it's today's due cards, less those that were already
    written today. Tomorrow's are written by tomorrow's run.
+4. **Can an mbox file be trusted to escape its "From " lines?** Here it is. If a program leaves one
+   unescaped in a quotation, with a header below it, that can't be told from the next message, and
+   is read as one. Likewise `>From ` there is taken for the learner's own "From ", and can end up in
+   a note. Saving replies as .eml files avoids both.
 
 ## Rules that must always hold
 1. My grade comes only from my reply's own new text. A digit in a quoted line, or below an
@@ -50,4 +54,6 @@ Cards and files:
 - A card is known by its front, apart from spacing and how accents are encoded. Changing the front
   starts a new card. A card that's removed and put back keeps its progress.
 - After a crash, a flashcard may be written a second time, with the same name and Message-ID.
+- A file is an mbox if it begins with a "From " line and its name doesn't end in .eml. Any other
+  file is one message, whatever follows in it.
 - A mailbox file is read into memory whole, and is never changed.

@@ -38,7 +38,7 @@ pub fn Inbox.add_mailbox(
   schedule: Schedule,
   calendar: Calendar,
 ) {
-  mbox.each_message(file, message => {
+  mbox.each_message(name, file, message => {
     // This comes first, so that an old reply isn't reported once its card has left the deck.
     headers = mime.Headers.parse(message.bytes)
     if replies.message_id(headers) is some(id) and schedule.applied.has(id) {

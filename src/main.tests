@@ -152,6 +152,32 @@ test "a reply that isn't understood is reported, and changes nothing" with scena
   })
 }
 
+// A reply as it's saved by itself, with no "From " line above it.
+fn single(message: Str) -> Text { message.trim_prefix("From ann@example.org\n") }
+
+test "an earlier message that's copied into an .eml file isn't a reply of its own" with scenarios {
+  with_deck(() => {
+    own = reply("a", perro, 7, "")
+    earlier = "From ann Thu Jan 7\nSubject: [vocab-2027-01-07-{perro}]\nMessage-ID: <old@x>\n\n5\n"
+    write_file("in.eml", each(own.bytes, single(own).bytes) + earlier)
+    expect run_command("run es in.eml --today 2027-01-07") == CommandResult {
+      exit_code: 1,
+      stdout: "Replies: 0 new, 0 seen before, 1 not understood.\n"
+        + "Wrote 2 flashcards for 2027-01-07.\n",
+      stderr: "in.eml:1: skipped \"Re: a card\": it has no new text above the quoted message\n",
+    }
+  })
+}
+
+test "a quoted From line in an .eml file isn't a note" with scenarios {
+  with_deck(() => {
+    write_file("in.eml", single(reply("a", perro, 7, "4\n>From my notes: 5")))
+    expect run_command("run es in.eml --today 2027-01-07").exit_code == 0
+    expect run_command("list es").stdout.lines()[1]
+      == "perro  2027-01-08         1            1  2.50"
+  })
+}
+
 test "a missing mailbox stops the run before anything changes" with scenarios {
   with_deck(() => {
     write_file("in", reply("a", perro, 7, "5"))

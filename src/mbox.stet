@@ -3,11 +3,29 @@
 // `line` is where the message starts in the file, counting from 1.
 pub data Message { line: Int, bytes: List<u8> }
 
-// Calls `handle` with each message of an mbox file. A file with no "From " lines, such as an .eml
-// file, is one message.
-pub fn each_message(file: [u8], handle: fn(Message)) {
+// Calls `handle` with each message of an mbox file, or with the one message of any other file.
+// Nothing is escaped in a single message, so its "From " and ">From " lines are just its text.
+pub fn each_message(name: Str, file: [u8], handle: fn(Message)) {
+  if is_mbox(name, file) { return split_mbox(file, handle) }
+  bytes = only_message(file)
+  if not bytes.is_empty() { handle(Message { line: 1, bytes }) }
+}
+
+// Some programs begin an .eml file with a "From " line too, so that line alone doesn't settle it.
+fn is_mbox(name: Str, file: [u8]) -> Bool {
+  not name.lower_ascii().ends_with(".eml") and without_bom(file).trim_start().starts_with("From ")
+}
+
+fn only_message(file: [u8]) -> [u8] {
+  start = without_bom(file).trim_start()
+  if start.cut('\n') is (line, some(rest)) and is_separator(line, rest) { rest } else { start }
+}
+
+fn without_bom(file: [u8]) -> [u8] { file.strip_prefix("\u{feff}") else file }
+
+fn split_mbox(file: [u8], handle: fn(Message)) {
   var message = Message { line: 1, bytes: [] }, line_number = 0
-  var rest = file.strip_prefix("\u{feff}") else file
+  var rest = without_bom(file)
   while not rest.is_empty() {
     (line, after) = rest.cut('\n')
     rest = after else []

@@ -1,6 +1,6 @@
-fn split(file: Str) -> List<(Int, Text)> {
+fn split(file: Str, name: Str = "saved") -> List<(Int, Text)> {
   var messages = List<(Int, Text)>()
-  each_message(file, message => messages.push((message.line, message.bytes.utf8_lossy())))
+  each_message(name, file, message => messages.push((message.line, message.bytes.utf8_lossy())))
   messages
 }
 
@@ -25,5 +25,39 @@ test "a From line in a body stays there, and quoted lines keep their marks" {
 }
 
 test "any bytes can be split" (file: List<u8>) {
-  each_message(file, message => { expect not message.bytes.trim().is_empty() })
+  name = each("saved", "saved.eml")
+  each_message(name, file, message => { expect not message.bytes.trim().is_empty() })
+}
+
+test "a single message is neither split nor unescaped" {
+  message = "A: 1\n\n4\n>From my notes: 5\n\nFrom ann Thu Jan 7\nB: 2\n\n5\n"
+  expect split(each("", "\n", "\u{feff}") + message, each("saved", "a.eml", "a.mbox"))
+    == [(1, message)]
+  expect split("From - Thu Jan 7\n{message}", each("a.eml", "A.EML")) == [(1, message)]
+}
+
+test "an mbox file may begin with blank lines" {
+  expect split("\u{feff}\r\n\nFrom a\nA: 1\nFrom b\nB: 2\n") == [(3, "A: 1\n"), (5, "B: 2\n")]
+}
+
+table Line     | plain: Str     | escaped: Str {
+  blank        | ""             | ""
+  grade        | "5"            | "5"
+  header       | "Subject: old" | "Subject: old"
+  quoted       | "> From ann"   | "> From ann"
+  from         | "From ann"     | ">From ann"
+  quoted_from  | ">From ann"    | ">>From ann"
+  quoted_twice | ">>From ann"   | ">>>From ann"
+}
+
+test "the messages that are put in an mbox file come out as they were" (bodies: [List<Line>]) {
+  end = each("\n", "\r\n")
+  var file = "", expected = List<(Int, Text)>()
+  for body in bodies {
+    message = "A: 1{end}{end}" + body.map(line => "{line.plain}{end}").join("")
+    expected.push((file.count("\n") + 1, message))
+    file += "From ann{end}A: 1{end}{end}" + body.map(line => "{line.escaped}{end}").join("")
+  }
+
+  expect split(file) == expected
 }
