@@ -35,6 +35,7 @@ test "an old grade is never read" {
   expect read("2\n\nOn Monday, Ann wrote:\n5") == Answer { grade: 2, note: "" }
   expect read("no idea\n> 5") fails Unclear.no_grade
   expect read(each("", "> 5", "On Monday, Ann wrote:\n5")) fails Unclear.no_own_text
+  expect read("> On\u{a0}Thursday, Ann wrote:\n5") fails Unclear.no_own_text
 }
 
 test "any note after a grade leaves that grade or none" (grade: Grade, note: Text) {

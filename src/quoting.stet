@@ -17,7 +17,14 @@ pub spec fn is_new_text(lines: [Str], at: Int) -> Bool {
     and every above in lines[..at] { not is_on_wrote(above) }
 }
 
-spec fn is_on_wrote(line: Str) -> Bool { line.starts_with("On ") and line.ends_with("wrote:") }
+// The first word is "On", whatever marks come before it and whatever space follows it.
+spec fn is_on_wrote(line: Str) -> Bool {
+  line.ends_with("wrote:") and any at in 0..line.size - 2 {
+    appears_at(line, "On", at)
+      and not line[at + 2].is_letter()
+      and every byte in line.bytes[..at] { not byte.is_letter() and not byte.is_digit() }
+  }
+}
 
 // Returns the lines that the learner typed, trimmed, and without the blank ones.
 pub fn own_lines(text: Str) -> List<Str> {
@@ -64,23 +71,28 @@ fn starts_attribution(rest: [Str]) -> Bool {
   require not rest.is_empty()
   claim if is_on_wrote(rest[0]) { result }
 
-  first = unquoted(rest[0])
-  is_english = first.starts_with("On ")
-  is_dated = has_date_or_address(first)
-  if not is_english and not is_dated { return false }
+  is_dated = has_date_or_address(rest[0])
+  if not begins_with_on(rest[0]) and not is_dated { return false }
 
   for at, line in rest.first_items(max_attribution_lines) {
     // A note directly above an attribution isn't the start of it.
-    if at > 0 and (line.is_empty() or unquoted(line).starts_with("On ")) { return false }
+    if at > 0 and (line.is_empty() or first_word(line) == "On") { return false }
     if line.ends_with("wrote:") or (is_dated and ends_with_colon(line)) { return true }
   }
 
   false
 }
 
-// Apple Mail quotes the attribution along with the message.
-fn unquoted(line: Str) -> Str {
-  unicode.split_prefix_where(line, c => c == '>' or is_invisible(c)).1
+// Apple Mail quotes the attribution along with the message. Only ASCII is looked at, so that
+// neither an unusual space nor one that a wrong charset has garbled can hide it.
+fn begins_with_on(line: Str) -> Bool {
+  start = line.bytes.find_where(byte => byte.is_letter() or byte.is_digit()) else return false
+  line.bytes[start..].starts_with("On") and line.get(start + 2)?.is_letter() != true
+}
+
+fn first_word(line: Str) -> Str {
+  unquoted = unicode.split_prefix_where(line, c => c == '>' or is_invisible(c)).1
+  unicode.split_prefix_where(unquoted, c => not is_invisible(c)).0
 }
 
 fn ends_with_colon(line: Str) -> Bool { line.ends_with(":") or line.ends_with("：") }

@@ -35,11 +35,21 @@ test "nothing is read from the start of an earlier message or a signature on" {
   expect own("{start}{gap}2\n> 1\n3") == ""
 }
 
+test "no marks or spaces hide an attribution" {
+  marks = each("", "> ", ">>", "> > ", ">\u{a0}", "\u{200f}> \u{202b}", ">\u{fffd}", "| ")
+  space = each(" ", "\u{a0}", "\u{202f}", "\t", "\u{200e} ", "\u{fffd}", "Â\u{a0}", "\n")
+  start = "{marks}On{space}Thursday, Ann{each(" ", "\n> ")}wrote:{each("", " ", "\u{202c}")}"
+  expect own("{start}\n5") == ""
+  expect own("4\n{start}\n5") == "4"
+}
+
 test "a note that only resembles one of those is kept" {
   note = each(
     "On the tip of my tongue",
     "From: my textbook",
     "I wrote:",
+    "Once I wrote:",
+    "Later On I wrote:",
     "- plural is irregular",
     "first seen in 2026",
   )
@@ -48,7 +58,8 @@ test "a note that only resembles one of those is kept" {
 }
 
 test "a note directly above the attribution is kept" {
-  expect own("3, seen in 2026\nOn the tip of my tongue\nOn Thursday, Cards wrote:\n1")
+  on = each("On ", "On\u{a0}", "> On ")
+  expect own("3, seen in 2026\nOn the tip of my tongue\n{on}Thursday, Cards wrote:\n1")
     == "3, seen in 2026|On the tip of my tongue"
 }
 
