@@ -18,26 +18,50 @@ const separators = ".,:;!-–—。，、：；！"
 
 // The grade has to begin the reply, since a digit further on may only be part of a sentence.
 pub fn read(text: Str) -> Answer {
+  spec all_lines = quoting.trimmed_lines(text)
+  spec own = quoting.own_lines(text)
   claim if succeeds {
-    any at, line in quoting.trimmed_lines(text) {
-      quoting.is_new_text(quoting.trimmed_lines(text), at)
+    any at, line in all_lines {
+      quoting.is_first_new_text(all_lines, at)
         and split_grade(line) is some((written, _))
         and written == result.grade
     }
+  }
+
+  // The note is made from what follows the grade and the other new lines, and from nothing else.
+  claim if succeeds {
+    own.size > 0
+      and split_grade(own[0]) is some((_, after_grade))
+      and result.note == to_note(after_grade, own[1..])
+  }
+
+  // A reply whose new text is one digit from 0 to 5 is always understood.
+  claim if own is [only] and only.bytes is [digit] and digit is '0'..='5' {
+    succeeds and result.grade == digit - '0'
   }
 
   lines = quoting.own_lines(text)
   first = lines.first() else fail Unclear.no_own_text
   (grade, rest) = split_grade(first) else fail Unclear.no_grade
   if lines[1..].any(is_grade) or gives_another_grade(rest) { fail Unclear.several_grades }
+  Answer { grade, note: to_note(rest, lines[1..]) }
+}
 
-  note = [without_separator(rest)] + lines[1..]
-  Answer { grade, note: unicode.words(note.join(" ")).join(" ") }
+fn to_note(after_grade: Str, later_lines: [Str]) -> Text {
+  lines = [without_separator(after_grade)] + later_lines
+  unicode.words(lines.join(" ")).join(" ")
 }
 
 // Returns the grade that begins a line, and what follows it. The digit may be in any script, as it
 // is when the keyboard is set to the language that's being learned.
 fn split_grade(line: Str) -> (Grade, Str)? {
+  claim if result is some((_, after_grade)) { line.ends_with(after_grade) }
+  claim if result is some((written, _)) and line.get(0) is some(byte) and byte.is_digit() {
+    written == byte - '0'
+  }
+
+  claim if line.bytes is [byte] and byte is '0'..='5' { result is some((_, "")) }
+
   start = without_label(line)
   digit = try start.chars.first()
   grade = try Grade.of(try unicode.digit_value(digit))
@@ -55,6 +79,8 @@ fn without_label(line: Str) -> Str {
 // Whether the text after a grade puts it in doubt, as in "4.5", "3-4" or "3 or 4". Punctuation
 // followed by a word begins a note, which may then have any digits, as in "4, after 2 tries".
 fn gives_another_grade(rest: Str) -> Bool {
+  claim if rest.is_empty() { not result }
+
   (gap, note) = unicode.split_prefix_where(rest, is_separator)
   if note.chars.first() is some(first) and unicode.is_digit(first) { return true }
   unicode.trim(gap).is_empty()

@@ -42,3 +42,32 @@ test "any note after a grade leaves that grade or none" (grade: Grade, note: Tex
   answer = read("{grade} {note}") catch _ { return }
   expect answer.grade == grade
 }
+
+table Line  | text: Str {
+  blank     | " "
+  grade     | "4"
+  with_note | "2, mine"
+  words     | "also mine"
+  quoted    | "> 5 theirs"
+  indented  | "\u{a0} >5"
+  on_wrote  | "On Thursday, Ann wrote:"
+  quoted_on | "> On\u{a0}Thursday, Ann wrote:"
+}
+
+// The answer, worked out from what each line is, without reading any text.
+fn expected_answer(lines: [Line]) -> Answer? {
+  end = lines.find_where(line => line is :on_wrote | :quoted_on) else lines.size
+  own = lines[..end].filter(line => line is :grade | :with_note | :words)
+  first = try own.first()
+  if first is :words or own[1..].has(:grade) { return none }
+
+  later = own[1..].map(line => line.text)
+  if first is :grade { return Answer { grade: 4, note: later.join(" ") } }
+  Answer { grade: 2, note: (["mine"] + later).join(" ") }
+}
+
+test "every mix of four lines gives the grade and the note that the learner typed" {
+  lines = [each(Line.all), each(Line.all), each(Line.all), each(Line.all)]
+  answer: Answer? = read(lines.map(line => line.text).join("\n")) catch _ { none }
+  expect answer == expected_answer(lines)
+}

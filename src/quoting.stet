@@ -17,6 +17,13 @@ pub spec fn is_new_text(lines: [Str], at: Int) -> Bool {
     and every above in lines[..at] { not is_on_wrote(above) }
 }
 
+// New text with only blank and quoted lines above it.
+pub spec fn is_first_new_text(lines: [Str], at: Int) -> Bool {
+  is_new_text(lines, at)
+    and not lines[at].is_empty()
+    and every above in lines[..at] { above.is_empty() or above.starts_with(">") }
+}
+
 // The first word is "On", whatever marks come before it and whatever space follows it.
 spec fn is_on_wrote(line: Str) -> Bool {
   line.ends_with("wrote:") and any at in 0..line.size - 2 {
@@ -28,16 +35,22 @@ spec fn is_on_wrote(line: Str) -> Bool {
 
 // Returns the lines that the learner typed, trimmed, and without the blank ones.
 pub fn own_lines(text: Str) -> List<Str> {
+  spec all_lines = trimmed_lines(text)
   claim every line in result {
-    any at, candidate in trimmed_lines(text) {
-      candidate == line and is_new_text(trimmed_lines(text), at)
-    }
+    any at, candidate in all_lines { candidate == line and is_new_text(all_lines, at) }
+  }
+
+  claim if result.first() is some(first) {
+    any at, candidate in all_lines { candidate == first and is_first_new_text(all_lines, at) }
   }
 
   lines = trimmed_lines(text)
   var own = List<Str>()
   for at, line in lines {
     invariant every above in lines[..at] { not is_on_wrote(above) }
+    invariant if own.is_empty() {
+      every above in lines[..at] { above.is_empty() or above.starts_with(">") }
+    }
 
     if ends_own_text(lines[at..]) { break }
     if not line.is_empty() and not line.starts_with(">") { own.push(line) }
@@ -46,9 +59,25 @@ pub fn own_lines(text: Str) -> List<Str> {
   own
 }
 
-// Invisible characters are trimmed too, so that one can't hide a quotation mark.
 pub fn trimmed_lines(text: Str) -> List<Str> {
-  text.lines().map(line => unicode.trim_where(line, is_invisible))
+  claim result.size == text.lines().size
+  claim every at, line in text.lines() { result[at] == trimmed(line) }
+
+  text.lines().map(trimmed)
+}
+
+// Invisible characters are trimmed too, so that one can't hide a quotation mark.
+fn trimmed(line: Str) -> Str {
+  // However a quoted line is indented, it comes out with its mark first.
+  claim every at, byte in line.bytes {
+    if byte == '>' and every indent in line.bytes[..at] { indent is ' ' | '\t' } {
+      result.starts_with(">")
+    }
+  }
+
+  claim if line.starts_with("On") and line.ends_with("wrote:") { result == line }
+
+  unicode.trim_where(line, is_invisible)
 }
 
 fn is_invisible(c: Char) -> Bool { c.is_space() or unicode.is_default_ignorable(c) }
