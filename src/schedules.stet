@@ -1,4 +1,5 @@
 // What is remembered between runs: each card's progress, and which replies have been applied.
+part schedule_rules
 
 import json { Json }
 import time { Date }
@@ -24,6 +25,9 @@ pub type Schedule {
     every id in (old @applied) { @applied.has(id) }
   }
 
+  // Only a reply changes a card's progress.
+  claim every method except [apply, apply_all] { identical(@entries, old @entries) }
+
 pub Schedule is Json { is_saved = true }
 
 pub fn Schedule.new() -> Schedule {
@@ -44,7 +48,15 @@ pub fn Schedule.needs_flashcard(self, front: Str, today: Date) -> Bool {
   @is_due(front, today) and @last_written.get(front) != today
 }
 
-pub fn Schedule.mark_written(edit self, front: Str, today: Date) { @last_written[front] = today }
+pub fn Schedule.mark_written(edit self, front: Str, today: Date) {
+  claim identical(@entries, old @entries) and identical(@applied, old @applied)
+  claim @last_written.get(front) == today
+  claim every other: Text {
+    other == front or @last_written.get(other) == (old @last_written).get(other)
+  }
+
+  @last_written[front] = today
+}
 
 pub fn Schedule.apply_all(edit self, reviews: [Review]) -> List<Outcome> {
   claim result.size == reviews.size
@@ -53,8 +65,47 @@ pub fn Schedule.apply_all(edit self, reviews: [Review]) -> List<Outcome> {
     identical(self, old self)
   }
 
+  claim is_result(self, old self, reviews)
+  claim identical(@last_written, old @last_written)
+
+  // A card that no new reply answers is left as it was.
+  claim every front: Text {
+    @entries.get(front) == (old @entries).get(front)
+      or any at, review in reviews { review.front == front and is_new_at(old self, reviews, at) }
+  }
+
+  // A new grade under 3 starts its card again.
+  claim every at, review in reviews {
+    if is_new_at(old self, reviews, at) and review.answer.grade < 3 {
+      result[at] is :rescheduled(entry)
+        and entry.progress.repetitions == 0
+        and entry.progress.interval_days == 1
+    }
+  }
+
+  // What a card's last counted reply left is what's kept.
+  claim every at, outcome in result {
+    if outcome is :rescheduled(entry) {
+      @entries.get(reviews[at].front) == entry or any later in at + 1..reviews.size {
+        reviews[later].front == reviews[at].front and result[later] is :rescheduled(_)
+      }
+    }
+  }
+
+  claim every at, outcome in result {
+    (outcome is :already_applied) == not is_new_at(old self, reviews, at)
+  }
+
   var outcomes = List<Outcome>()
-  for review in reviews { outcomes.push(@apply(review)) }
+  for at, review in reviews {
+    invariant every id: Text { @applied.has(id) == is_seen(old self, reviews[..at], id) }
+    invariant every front: Text {
+      standing_of(@entries.get(front)) == standing_after(old self, reviews, at, front)
+    }
+
+    outcomes.push(@apply(review))
+  }
+
   outcomes
 }
 
@@ -72,7 +123,25 @@ fn Schedule.apply(edit self, review: Review) -> Outcome {
   spec is_new = not (old @applied).has(review.message_id)
   spec grade = review.answer.grade
   claim @applied.has(review.message_id)
+  claim every id: Text {
+    id == review.message_id or @applied.has(id) == (old @applied).has(id)
+  }
+
   claim if not is_new { identical(self, old self) }
+  claim identical(@last_written, old @last_written)
+  claim (result is :already_applied) == not is_new
+  claim if is_new and grade < 3 { result is :rescheduled(_) }
+  claim if result is :rescheduled(entry) {
+    @entries.get(review.front) == entry
+  } else {
+    identical(@entries, old @entries)
+  }
+
+  claim if is_new {
+    standing_of(@entries.get(review.front))
+      == graded(standing_of((old @entries).get(review.front)), review)
+  }
+
   claim every other: Text {
     other == review.front or @entries.get(other) == (old @entries).get(other)
   }

@@ -1,0 +1,79 @@
+// What a run's reviews should do to a card, written for the claims alone. It calls none of the code
+// that it judges, so keep the two apart.
+part of schedules
+
+// All that's remembered of one card's reviews. `ease` is in hundredths.
+pub spec data Standing {
+  repetitions: Int,
+  interval_days: Int,
+  ease: Int,
+  reviewed: Date?,
+  note: [u8],
+}
+
+pub spec fn standing_of(entry: Entry?) -> Standing {
+  known = entry
+    else return Standing { repetitions: 0, interval_days: 0, ease: 250, reviewed: none, note: [] }
+
+  Standing {
+    repetitions: known.progress.repetitions,
+    interval_days: known.progress.interval_days,
+    ease: known.progress.ease.units,
+    reviewed: known.reviewed,
+    note: known.note.bytes,
+  }
+}
+
+pub spec fn is_due_on(card: Standing, day: Date) -> Bool {
+  reviewed = card.reviewed else return true
+  time.days_between(reviewed, day) >= card.interval_days
+}
+
+// SM-2, counted from the day of the reply. A pass counts only if it answers a card that was due.
+spec fn graded(card: Standing, review: Review) -> Standing {
+  grade = review.answer.grade
+  if grade >= 3 and not is_due_on(card, review.asked) { return card }
+
+  Standing {
+    repetitions: if grade < 3 { 0 } else { card.repetitions + 1 },
+    interval_days: if grade < 3 or card.repetitions == 0 {
+      1
+    } else if card.repetitions == 1 {
+      6
+    } else {
+      (card.interval_days * card.ease + 50) / 100
+    },
+    ease: max(130, card.ease + 10 - (5 - grade) * (8 + (5 - grade) * 2)),
+    reviewed: review.answered,
+    note: if review.answer.note.is_empty() { card.note } else { review.answer.note.bytes },
+  }
+}
+
+// Whether a Message-ID was applied before the run, or is among these reviews.
+pub spec fn is_seen(start: Schedule, reviews: [Review], id: Text) -> Bool {
+  start.applied.has(id) or any review in reviews { review.message_id == id }
+}
+
+pub spec fn is_new_at(start: Schedule, reviews: [Review], at: Int) -> Bool {
+  0 <= at < reviews.size and not is_seen(start, reviews[..at], reviews[at].message_id)
+}
+
+// A card after the first `count` reviews.
+pub spec fn standing_after(
+  start: Schedule,
+  reviews: [Review],
+  count: Int,
+  front: Text,
+) -> Standing {
+  if count <= 0 { return standing_of(start.entries.get(front)) }
+  card = standing_after(start, reviews, count - 1, front)
+  is_own = is_new_at(start, reviews, count - 1) and reviews[count - 1].front == front
+  if is_own { graded(card, reviews[count - 1]) } else { card }
+}
+
+// Each new review has been applied to its own card, once and in order, and nothing else has been.
+pub spec fn is_result(end: Schedule, start: Schedule, reviews: [Review]) -> Bool {
+  (every id: Text { end.applied.has(id) == is_seen(start, reviews, id) }) and every front: Text {
+    standing_of(end.entries.get(front)) == standing_after(start, reviews, reviews.size, front)
+  }
+}
