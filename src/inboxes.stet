@@ -72,7 +72,29 @@ fn Inbox.add_message(edit self, bytes: [u8], deck: Deck, calendar: Calendar) {
   @dated.push(DatedReview { sent: reply.sent, review: to_review(reply, deck, calendar) })
 }
 
+// The review has the reply's own id, card and answer. It's counted from the reply's local date, or
+// from the nearest day to that between the flashcard's and today, or from today if it has no date.
+spec fn is_review_of(review: Review, reply: Reply, deck: Deck, calendar: Calendar) -> Bool {
+  review.message_id == reply.message_id
+    and review.answer == reply.answer
+    and deck.cards_by_id.get(reply.tag.card_id)?.front == review.front
+    and review.asked == reply.tag.day
+    and review.asked <= review.answered <= calendar.today
+    and match reply.sent {
+      none => review.answered == calendar.today
+      some(sent) =>
+        is_nearest(review.answered, calendar.zone.to_local(sent).date, review.asked, calendar.today)
+    }
+}
+
+spec fn is_nearest(day: Date, wanted: Date, first: Date, last: Date) -> Bool {
+  day == if wanted < first { first } else if wanted > last { last } else { wanted }
+}
+
 fn to_review(reply: Reply, deck: Deck, calendar: Calendar) -> Review {
+  claim succeeds == (deck.cards_by_id.has(reply.tag.card_id) and reply.tag.day <= calendar.today)
+  claim if succeeds { is_review_of(result, reply, deck, calendar) }
+
   card = deck.cards_by_id.get(reply.tag.card_id) else fail Mismatch.unknown_card
   asked = reply.tag.day
   if asked > calendar.today { fail Mismatch.future_flashcard }

@@ -83,8 +83,39 @@ fn next_batch(
   today: Date,
   now: Moment,
 ) -> List<(Tag, Text)> {
+  spec before = old schedule
+  claim identical(schedule.entries, before.entries) and identical(schedule.applied, before.applied)
+
+  // Only a card that's due is written, and not twice in a day.
+  claim every (tag, _) in result {
+    tag.day == today
+      and deck.cards_by_id.get(tag.card_id) is some(card)
+      and before.is_due(card.front, today)
+      and before.last_written.get(card.front) != today
+  }
+
+  // No card that's due is left out.
+  claim every _, card in deck.cards_by_id {
+    if before.is_due(card.front, today) { schedule.last_written.get(card.front) == today }
+  }
+
+  // A card is marked as written only if it's in the batch.
+  claim every front: Text {
+    schedule.last_written.get(front) == before.last_written.get(front)
+      or any (tag, _) in result { deck.cards_by_id.get(tag.card_id)?.front == front }
+  }
+
   var batch = List<(Tag, Text)>()
   for card_id, card in deck.cards_by_id {
+    invariant every front: Text {
+      schedule.last_written.get(front) == today
+        or schedule.last_written.get(front) == before.last_written.get(front)
+    }
+
+    invariant every front, day in before.last_written {
+      if day == today { schedule.last_written.get(front) == today }
+    }
+
     if not schedule.needs_flashcard(card.front, today) { continue }
     message = flashcards.write(card, schedule.note(card.front), addresses, today, now)
     batch.push((Tag { card_id, day: today }, message))

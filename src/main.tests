@@ -114,6 +114,21 @@ test "replies reschedule their cards, and a note comes back with its card" with 
   })
 }
 
+test "a late reply counts from its own day, and its card is next written as printed"
+    with scenarios {
+  with_deck(() => {
+    late = reply("b", perro, 8, "4").replace("Date: 8 Jan", "Date: 10 Jan")
+    write_file("in", reply("a", perro, 7, "4") + late)
+    expect run_command("run es in --today 2027-01-12").stdout.lines()[1]
+      == "perro: grade 4, next due 2027-01-16"
+
+    for day in 13..=17 {
+      _ = run_command("run es --today 2027-01-{day}")
+      expect (read_file(flashcard_path("2027-01-{day}", perro)) is not none) == (day >= 16)
+    }
+  })
+}
+
 test "running twice on the same file gives the same schedule" with scenarios {
   with_deck(() => {
     write_file(

@@ -1,6 +1,7 @@
 // The words that the commands print.
 
 import printf
+import time { Date }
 import unicode
 import ./decks { Card, Deck }
 import ./inboxes { Inbox, Problem }
@@ -49,5 +50,7 @@ fn card_row(card: Card, reviewed: Entry?) -> List<Text> {
 }
 
 fn due_text(entry: Entry) -> Text {
+  claim Date.parse(result) == entry.due()
+
   if entry.due() is some(day) { "{day}" } else { "after 9999" }
 }

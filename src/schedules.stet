@@ -35,9 +35,19 @@ pub fn Schedule.new() -> Schedule {
 }
 
 // Returns none if that's after the year 9999.
-pub fn Entry.due(self) -> Date? { @reviewed.plus_days(@progress.interval_days) }
+pub fn Entry.due(self) -> Date? {
+  claim if result is some(day) { time.days_between(@reviewed, day) == @progress.interval_days }
+
+  @reviewed.plus_days(@progress.interval_days)
+}
 
 pub fn Schedule.is_due(self, front: Str, day: Date) -> Bool {
+  // A new card is always due, and any other from the day that's printed for it on.
+  claim result == match @entries.get(front) {
+    none => true
+    some(reviewed) => reviewed.due() is some(first_day) and day >= first_day
+  }
+
   entry = @entries.get(front) else return true
   time.days_between(entry.reviewed, day) >= entry.progress.interval_days
 }
