@@ -84,6 +84,42 @@ test "a damaged file stops the run, and is left as it is" with scenarios {
   })
 }
 
+fn schedule_with(repetitions: Str, interval_days: Str, ease: Str) -> Text {
+  progress =
+    `{"repetitions":` + repetitions + `,"interval_days":` + interval_days + `,"ease":` + ease
+  `{"entries":{"perro":{"progress":`
+    + progress
+    + `},"reviewed":"2027-01-01","note":""}},"last_written":{},"applied":[]}`
+}
+
+test "a number that's out of range in the schedule stops the run" with scenarios {
+  with_deck(() => {
+    damaged = each(
+      schedule_with(each("9223372036854775807", "1000001", "-1"), "6", "2.5"),
+      schedule_with("2", each("9223372036854775807", "7000000000001", "0"), "2.5"),
+      schedule_with("2", "6", each("92233720368547758.07", "1000000.01", "1.29")),
+    )
+
+    write_file("es/schedule.json", damaged)
+    write_file("in", reply("a", perro, 7, "5"))
+    result = run_command(each("run es in --today 2027-01-07", "run es", "list es"))
+    expect result.exit_code == 2 and result.stdout == ""
+    expect result.stderr.contains("es/schedule.json")
+    expect read_file("es/schedule.json") == damaged
+  })
+}
+
+test "the largest numbers that are read can be reviewed, saved and read again" with scenarios {
+  with_deck(() => {
+    write_file("es/schedule.json", schedule_with("1000000", "2900000", "1000000"))
+    write_file("in", reply("a", perro, 7, "5").replace("vocab-2027-01-07", "vocab-9999-12-31"))
+    expect run_command("run es in --today 9999-12-31").stdout.lines()[0]
+      == "perro: grade 5, next due after 9999"
+    expect run_command("list es").stdout.lines()[1]
+      == "perro  after 9999  2900000000000      1000001  1000000.10"
+  })
+}
+
 test "list shows new cards" with scenarios {
   with_deck(() => {
     expect run_command("list es").stdout.lines()

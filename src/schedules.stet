@@ -6,6 +6,13 @@ import time { Date }
 import ./answers { Answer }
 import ./sm2 { Progress }
 
+// How far a card's progress may be ahead of the replies that are remembered, as it is if someone
+// has filled in a schedule by hand.
+const head_start = 1_000_000
+
+// More days than lie between any two dates.
+const calendar_days = 7_000_000
+
 // A reply that has been understood. `asked` is the day of the flashcard that it answers.
 pub data Review { message_id: Text, front: Text, asked: Date, answered: Date, answer: Answer }
 
@@ -20,6 +27,10 @@ pub type Schedule {
   pub readonly last_written: Map<Text, Date>,
   pub readonly applied: Set<Text>,
 }
+  // Each reply adds at most 1 to the repetitions and to the ease, so no run can reach these limits,
+  // as it could fixed ones. They keep SM-2's arithmetic from overflowing on a damaged file.
+  claim is_within_reach(@entries, @applied)
+
   // A Message-ID is never forgotten.
   claim every method {
     every id in (old @applied) { @applied.has(id) }
@@ -27,6 +38,15 @@ pub type Schedule {
 
   // Only a reply changes a card's progress.
   claim every method except [apply, apply_all] { identical(@entries, old @entries) }
+
+spec fn is_within_reach(entries: Map<Text, Entry>, applied: Set<Text>) -> Bool {
+  limit = head_start + applied.size
+  every _, entry in entries {
+    entry.progress.repetitions <= limit
+      and entry.progress.ease.units <= 100 * limit
+      and entry.progress.interval_days <= calendar_days * limit
+  }
+}
 
 pub Schedule is Json { is_saved = true }
 
@@ -69,6 +89,7 @@ pub fn Schedule.mark_written(edit self, front: Str, today: Date) {
 }
 
 pub fn Schedule.apply_all(edit self, reviews: [Review]) -> List<Outcome> {
+  claim never panics
   claim result.size == reviews.size
   claim every review in reviews { @applied.has(review.message_id) }
   claim if every review in reviews { (old @applied).has(review.message_id) } {
@@ -132,6 +153,7 @@ pub fn twice_is_once(take schedule: Schedule, reviews: [Review]) -> ProofOnly<Bo
 fn Schedule.apply(edit self, review: Review) -> Outcome {
   spec is_new = not (old @applied).has(review.message_id)
   spec grade = review.answer.grade
+  claim never panics
   claim @applied.has(review.message_id)
   claim every id: Text {
     id == review.message_id or @applied.has(id) == (old @applied).has(id)
@@ -185,12 +207,13 @@ fn Schedule.apply(edit self, review: Review) -> Outcome {
     return :not_due
   }
 
+  prove @applied.size < 1 << 32
   entry = reviewed_entry(@entries.get(review.front), review)
   @entries[review.front] = entry
   :rescheduled(entry)
 }
 
-fn reviewed_entry(before: Entry?, review: Review) -> Entry {
+inline fn reviewed_entry(before: Entry?, review: Review) -> Entry {
   progress = before?.progress else Progress.new()
   note = if review.answer.note.is_empty() { before?.note else "" } else { review.answer.note }
   Entry { progress: progress.after(review.answer.grade), reviewed: review.answered, note }

@@ -34,7 +34,7 @@ table ease_change(grade: Grade) -> Ease {
   5 => 0.10
 }
 
-pub fn Progress.after(self, grade: Grade) -> Progress {
+pub inline fn Progress.after(self, grade: Grade) -> Progress {
   claim result.ease.units == max(130, @ease.units + 10 - (5 - grade) * (8 + (5 - grade) * 2))
   claim if grade < 3 { result.repetitions == 0 and result.interval_days == 1 }
   claim if grade >= 3 { result.repetitions == @repetitions + 1 }
