@@ -14,6 +14,8 @@ pub const empty_file = "front,back\n"
 pub data Card { id: Text, front: Text, back: Text }
 
 pub type Deck { pub readonly cards_by_id: Map<Text, Card> }
+  // A reply's tag leads to the card that it was written for.
+  claim every id, card in @cards_by_id { card.id == id }
 
 pub data BadLine { line: Int, flaw: Flaw }
 

@@ -38,38 +38,77 @@ pub fn Inbox.add_mailbox(
   schedule: Schedule,
   calendar: Calendar,
 ) {
-  mbox.each_message(name, file, message => {
-    // This comes first, so that an old reply isn't reported once its card has left the deck.
-    headers = mime.Headers.parse(message.bytes)
-    if replies.message_id(headers) is some(id) and schedule.applied.has(id) {
-      @seen_before += 1
-      return
+  // A single message gives at most one review, which is read from all of it as it was saved.
+  claim if not mbox.is_mbox(name, file) { @dated.size <= (old @dated).size + 1 }
+  claim before replies.read(bytes) { mbox.is_mbox(name, file) or bytes == mbox.only_message(file) }
+
+  mbox.each_message(name, file, message => @add_message(name, message, deck, schedule, calendar))
+}
+
+fn Inbox.add_message(
+  edit self,
+  name: Str,
+  message: mbox.Message,
+  deck: Deck,
+  schedule: Schedule,
+  calendar: Calendar,
+) {
+  spec is_repeat = replies.message_id(mime.Headers.parse(message.bytes)) is some(seen)
+    and schedule.applied.has(seen)
+  claim (old @dated).is_prefix_of(@dated) and (old @problems).is_prefix_of(@problems)
+
+  // A message is reviewed or reported, never both, unless it's a repeat or a flashcard.
+  claim @dated.size + @problems.size - (old @dated).size - (old @problems).size
+    == if is_repeat or replies.read(message.bytes) returns none { 0 } else { 1 }
+
+  // Just the new replies that are understood and fit the deck become reviews.
+  claim if not is_repeat
+      and replies.read(message.bytes) returns some(reply)
+      and fits(reply, deck, calendar) {
+    @dated.size == (old @dated).size + 1
+      and @dated.last() is some(added)
+      and added.sent == reply.sent
+      and is_review_of(added.review, reply, deck, calendar)
+  } else {
+    @dated.size == (old @dated).size
+  }
+
+  // This comes first, so that an old reply isn't reported once its card has left the deck.
+  headers = mime.Headers.parse(message.bytes)
+  if replies.message_id(headers) is some(id) and schedule.applied.has(id) {
+    @seen_before += 1
+    return
+  }
+
+  @add_reply(message.bytes, deck, calendar) catch e {
+    reason = match e {
+      replies.Unreadable(why) => why.message
+      answers.Unclear(why) => why.message
+      Mismatch(why) => why.message
     }
 
-    @add_message(message.bytes, deck, calendar) catch e {
-      reason = match e {
-        replies.Unreadable(why) => why.message
-        answers.Unclear(why) => why.message
-        Mismatch(why) => why.message
-      }
-
-      subject = headers.get_text("subject") else ""
-      @problems.push(Problem { file: name, line: message.line, subject, reason })
-    }
-  })
+    subject = headers.get_text("subject") else ""
+    @problems.push(Problem { file: name, line: message.line, subject, reason })
+  }
 }
 
 // In the order that they were written, since a mailbox may have the newest first. Those with no
 // date come last.
 pub fn Inbox.reviews(self) -> List<Review> {
+  claim is_permutation(result, @dated.map(each => each.review))
+
   @dated
     .sorted_by(each => (each.sent is none, each.sent else Moment.epoch()))
     .map(each => each.review)
 }
 
-fn Inbox.add_message(edit self, bytes: [u8], deck: Deck, calendar: Calendar) {
+fn Inbox.add_reply(edit self, bytes: [u8], deck: Deck, calendar: Calendar) {
   reply = replies.read(bytes) else return
   @dated.push(DatedReview { sent: reply.sent, review: to_review(reply, deck, calendar) })
+}
+
+spec fn fits(reply: Reply, deck: Deck, calendar: Calendar) -> Bool {
+  deck.cards_by_id.has(reply.tag.card_id) and reply.tag.day <= calendar.today
 }
 
 // The review has the reply's own id, card and answer. It's counted from the reply's local date, or
@@ -92,7 +131,7 @@ spec fn is_nearest(day: Date, wanted: Date, first: Date, last: Date) -> Bool {
 }
 
 fn to_review(reply: Reply, deck: Deck, calendar: Calendar) -> Review {
-  claim succeeds == (deck.cards_by_id.has(reply.tag.card_id) and reply.tag.day <= calendar.today)
+  claim succeeds == fits(reply, deck, calendar)
   claim if succeeds { is_review_of(result, reply, deck, calendar) }
 
   card = deck.cards_by_id.get(reply.tag.card_id) else fail Mismatch.unknown_card

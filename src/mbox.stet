@@ -12,11 +12,19 @@ pub fn each_message(name: Str, file: [u8], handle: fn(Message)) {
 }
 
 // Some programs begin an .eml file with a "From " line too, so that line alone doesn't settle it.
-fn is_mbox(name: Str, file: [u8]) -> Bool {
+pub fn is_mbox(name: Str, file: [u8]) -> Bool {
+  claim if name.ends_with(".eml") { not result }
+
   not name.lower_ascii().ends_with(".eml") and without_bom(file).trim_start().starts_with("From ")
 }
 
-fn only_message(file: [u8]) -> [u8] {
+pub fn only_message(file: [u8]) -> [u8] {
+  // Only what comes before the header is left out.
+  claim file.ends_with(result)
+  claim if file.first() is some(byte) and byte.is_letter() and not file.starts_with("From ") {
+    result == file
+  }
+
   start = without_bom(file).trim_start()
   if start.cut('\n') is (line, some(rest)) and is_separator(line, rest) { rest } else { start }
 }

@@ -18,6 +18,16 @@ pub table Unreadable | message: Str {
 
 // Returns none for a flashcard, since saving a whole conversation saves those too.
 pub fn read(bytes: [u8]) -> Reply? {
+  spec parsed = mime.parse(bytes, mime.Limits {})
+
+  // The answer is read from the plain text of an undamaged message, and is never made up.
+  claim if succeeds and result is some(reply) {
+    parsed.1.is_empty()
+      and reply.answer == answers.read(plain_text(parsed.0))
+      and reply.message_id == message_id(parsed.0.headers)
+      and reply.tag == answered_tag(parsed.0.headers)
+  }
+
   (message, problems) = mime.parse(bytes, mime.Limits {})
   headers = message.headers
   id = message_id(headers)
