@@ -36,6 +36,28 @@ Run is cli.Cli { today as "--today DATE" }
 const exit_not_understood: u8 = 1
 const exit_stopped: u8 = 2
 
+// Whatever command saves a schedule, it's the one that was loaded, with the inbox's reviews
+// applied.
+claim before folders.save_schedule(folder, saved) {
+  last folders.load(loaded_from) returned loaded
+    and identical(loaded_from, folder)
+    and last Inbox.reviews returned reviews
+    and schedules.is_result(saved, loaded.schedule, reviews)
+}
+
+// A schedule says which flashcards were written, so they're saved before it is.
+claim before folders.save_schedule(folder, _) {
+  last next_batch returned batch and folders.save_flashcards(folder, batch) returned _
+}
+
+claim never uses files except [
+  files.read,
+  folders.create,
+  folders.lock,
+  folders.save_flashcards,
+  folders.save_schedule,
+]
+
 fn init(folder: Path, options: Init) -> u8 {
   folders.create(folder, options.to, options.from else options.to)
   Console.print("Started a deck. Put your words in its cards.csv.")
@@ -43,6 +65,9 @@ fn init(folder: Path, options: Init) -> u8 {
 }
 
 fn run(folder: Path, mailboxes: [cli.File], options: Run) -> u8 {
+  claim before folders.load(_) { folders.lock(folder) returned _ }
+  claim if succeeds { folders.save_schedule returned _ }
+
   _lock = folders.lock(folder)
   contents = folders.load(folder)
   now = Clock.now()
