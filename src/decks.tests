@@ -27,7 +27,11 @@ test "a card's id depends on its deck and its front alone" {
 test "a bad line is refused, with its number" {
   expect sides("front,back\na,1\nb, \n") fails BadLine { line: 3, flaw: :blank_side }
   expect sides("front,back\n ,1\n") fails BadLine { line: 2, flaw: :blank_side }
-  expect sides("front,back\na\u{1b},1\n") fails BadLine { line: 2, flaw: :control_character }
+  expect sides("front,back\na{each("\u{1b}", "\u{7f}")},1\n") fails BadLine {
+    line: 2,
+    flaw: :control_character,
+  }
+
   expect sides("front,back\na,1\nb,2\n a,3\n") fails BadLine { line: 4, flaw: :repeated_front }
   expect sides("front,back\na,1,2\n") fails csv.ParseError { line: 2, .. }
   expect sides(each("", "perro,dog\n")) fails BadLine { line: 1, flaw: :no_header }

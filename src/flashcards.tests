@@ -23,6 +23,7 @@ test "a flashcard has its headers, both sides and the last note" {
   expect problems.is_empty()
   expect message.headers.get_text("from") == "Flashcards <cards@example.com>"
   expect message.headers.get_text("to") == "ann@example.org"
+  expect message.headers.get_text("auto-submitted") == "auto-generated"
   expect message.headers.get_text("date") == "Thu, 07 Jan 2027 08:00:00 +0000"
   expect message.headers.get_text("subject") == "niño [vocab-2027-01-07-0123456789ab]"
   expect message.headers.get_text("message-id") == "<vocab-2027-01-07-0123456789ab@example.com>"

@@ -40,6 +40,20 @@ test "reviews are in the order they were written, and ties keep the file's order
   expect reviews_of(file).map(review => review.message_id) == ["early", "late", "tie", "undated"]
 }
 
+test "replies that are a second apart are put in order" {
+  file = reply("second", "8 Jan 2027 09:00:01 +0000") + reply("first", "8 Jan 2027 09:00:00 +0000")
+  expect reviews_of(file).map(review => review.message_id) == ["first", "second"]
+}
+
+test "a flashcard is passed over, and other mail is reported" {
+  flashcard = "From a\nMessage-ID: <vocab-2027-01-07-aaaa@example.com>\n\n5\n"
+  inbox = inbox_of(flashcard + "From b\nMessage-ID: <b>\n\n5\n", deck(), Schedule.new())
+  expect inbox.reviews().is_empty() and inbox.seen_before == 0
+  expect inbox.problems == [
+    Problem { file: "in", line: 5, subject: "", reason: replies.Unreadable.no_flashcard.message },
+  ]
+}
+
 test "each problem says where it is, and the other replies are still read" {
   file = reply("a", "", body: "easy") + reply("b", "") + reply("c", "", asked: 11)
   inbox = inbox_of(file, deck(), Schedule.new())

@@ -1,4 +1,5 @@
 // These tests run the real main on a simulated machine.
+import json
 import server/scenarios {
   CommandResult, check_all_or_nothing, check_concurrent, read_file, remove_file, run_command,
   write_file,
@@ -7,9 +8,11 @@ import server/scenarios {
 const settings = `{"deck_id":"test","to":"ann@example.org","from":"cards@example.com"}`
 const cards = "front,back\nperro,dog\nniño,child\n"
 
-fn with_deck(scene: fn()) {
+fn with_deck(scene: fn()) { with_deck_in("UTC", scene) }
+
+fn with_deck_in(time_zone: Str, scene: fn()) {
   files: [(Str, [u8])] = [("es/settings.json", settings), ("es/cards.csv", cards)]
-  scenarios.run(main, autostart: false, files: files, scene)
+  scenarios.run(main, autostart: false, settings: ["TZ={time_zone}"], files: files, scene)
 }
 
 fn flashcard_path(day: Str, card_id: Str) -> Text { "es/outbox/vocab-{day}-{card_id}.eml" }
@@ -59,6 +62,50 @@ test "init keeps the cards that are there" with scenarios {
   })
 }
 
+// Starts a deck with one card, and returns the flashcard that it writes.
+fn first_flashcard(folder: Str, options: Str) -> Text {
+  expect run_command("init {folder} {options}").exit_code == 0
+  write_file("{folder}/cards.csv", "front,back\nperro,dog\n")
+  expect run_command("run {folder} --today 2027-01-07").exit_code == 0
+
+  saved = json.decode<Saved>(read_file("{folder}/settings.json") else "")
+  card_id = decks.parse(saved.deck_id, "front,back\nperro,dog\n").cards_by_id.keys()[0]
+  read_file("{folder}/outbox/vocab-2027-01-07-{card_id}.eml") else panic("it was written")
+}
+
+data Saved { deck_id: Text }
+Saved is json.Json
+
+test "flashcards go to the learner, from the address for replies" with scenarios {
+  with_deck(() => {
+    own = first_flashcard("fr", "--to ann@example.org").lines()
+    expect own.has("To: ann@example.org") and own.has("From: Flashcards <ann@example.org>")
+
+    other = first_flashcard("de", "--to ann@example.org --from cards@example.com").lines()
+    expect other.has("To: ann@example.org") and other.has("From: Flashcards <cards@example.com>")
+  })
+}
+
+test "a reply to one deck doesn't grade the same word in another" with scenarios {
+  with_deck(() => {
+    flashcard = first_flashcard("fr", "--to ann@example.org")
+    _ = first_flashcard("de", "--to ann@example.org")
+    subject = flashcard.lines().first_where(line => line.starts_with("Subject:")) else ""
+    write_file("in", "Message-ID: <a@x>\n{subject}\n\n5\n")
+    expect run_command("run de in --today 2027-01-07").stderr.contains("isn't in this deck")
+    expect run_command("run fr in --today 2027-01-07").stdout.lines()[0]
+      == "perro: grade 5, next due 2027-01-08"
+  })
+}
+
+// The simulated clock starts on 1 March, just after 09:00 UTC.
+test "today is the day where the learner is" with scenarios {
+  (time_zone, today) = each(("UTC", "2027-03-01"), ("HST10", "2027-02-28"))
+  with_deck_in(time_zone, () => {
+    expect run_command("run es").stdout == "Wrote 2 flashcards for {today}.\n"
+  })
+}
+
 test "a due card is written once a day" with scenarios {
   with_deck(() => {
     expect run_command("run es --today 2027-01-07")
@@ -81,6 +128,25 @@ test "a damaged file stops the run, and is left as it is" with scenarios {
     result = run_command("run es")
     expect result.exit_code == 2 and result.stdout == "" and result.stderr.contains(path)
     expect read_file(path) == "\{}"
+  })
+}
+
+test "a schedule that can't be read isn't taken for an empty one" with scenarios {
+  with_deck(() => {
+    write_file("es/schedule.json/inside", "")
+    result = run_command(each("run es --today 2027-01-07", "list es"))
+    expect result.exit_code == 2 and result.stdout == "" and result.stderr.contains("schedule.json")
+    expect read_file(flashcard_path("2027-01-07", perro)) is none
+  })
+}
+
+test "a folder with no deck is refused" with scenarios {
+  with_deck(() => {
+    remove_file("es/settings.json")
+    expect run_command(each("run es", "list es")) == CommandResult {
+      exit_code: 2,
+      stderr: "vocab: \"es\" has no deck, so start one with `vocab init`\n",
+    }
   })
 }
 
@@ -203,6 +269,14 @@ test "a reply that isn't understood is reported, and changes nothing" with scena
   })
 }
 
+test "a note can't send control characters to the terminal" with scenarios {
+  with_deck(() => {
+    write_file("in", reply("a", perro, 7, "4, \u{1b}[1m"))
+    expect run_command("run es in --today 2027-01-07").exit_code == 0
+    expect run_command("list es").stdout.lines()[1].ends_with("2.50  \u{fffd}[1m")
+  })
+}
+
 // A reply as it's saved by itself, with no "From " line above it.
 fn single(message: Str) -> Text { message.trim_prefix("From ann@example.org\n") }
 
@@ -252,5 +326,20 @@ test "two commands at once act as if one ran after the other" with scenarios {
     write_file("two", reply("b", nino, 7, "2") + reply("a", perro, 7, "5"))
     other = each("run es two --today 2027-01-07", "list es")
     check_concurrent("run es one --today 2027-01-07", other, reads: ["list es"])
+  })
+}
+
+test "of two inits at once, one starts the deck and the other is refused" with scenarios {
+  with_deck(() => {
+    check_concurrent("init fr --to a@example.org", "init fr --to b@example.org", reads: ["list fr"])
+  })
+}
+
+// Each init draws another deck id, so its settings can't be compared.
+test "whatever fails, a second init starts the deck" with scenarios {
+  with_deck(() => {
+    check_all_or_nothing("init fr --to ann@example.org", reads: ["list fr"], ignored_files: [
+      "fr/settings.json",
+    ])
   })
 }

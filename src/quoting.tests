@@ -22,6 +22,7 @@ test "nothing is read from the start of an earlier message or a signature on" {
     "5. jan. 2027 kl. 08.00 skrev Cards\n<cards@example.com>:",
     "4 января 2027 г., Cards пишет:",
     "Cards <cards@example.com> 于2027年1月7日写道：",
+    "Cards <cards@example.com> schrieb:",
     "-----Original Message-----",
     "________________________________",
     "From: Cards\nSent: Thursday",
@@ -33,6 +34,24 @@ test "nothing is read from the start of an earlier message or a signature on" {
   gap = each("\n", "\n\n")
   expect own("4{gap}{start}{gap}2\n> 1\n3") == "4"
   expect own("{start}{gap}2\n> 1\n3") == ""
+}
+
+test "a copied header is known in each language" {
+  label = each(
+    "From",
+    "Von",
+    "De",
+    "Da",
+    "Van",
+    "Fra",
+    "Från",
+    "Od",
+    "От",
+    "差出人",
+    "发件人",
+    "보낸 사람",
+  )
+  expect own("4\n{label}{each(": ", "：")}Cards\nTo: Ann\n\n2") == "4"
 }
 
 test "no marks or spaces hide an attribution" {

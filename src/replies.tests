@@ -67,6 +67,11 @@ test "a reply needs a Message-ID" {
   expect read("{each("", "Message-ID: <>\n")}{reply_field}\n4\n") fails Unreadable.no_message_id
 }
 
+test "a Message-ID is kept exactly, even if it looks a little like a flashcard's" {
+  id = each("AbC@Example.org", "vocab-1@vocab.example")
+  expect read("Message-ID: <{id}>\n{reply_field}\n4\n")?.message_id == id
+}
+
 test "an automatic reply is refused" {
   expect read("{fields}Auto-Submitted: auto-replied\n\n2 weeks away\n") fails Unreadable.automatic
   expect answer_of("{fields}Auto-Submitted: No\n\n2\n")?.grade == 2
