@@ -49,8 +49,8 @@ Scheduling:
 - A card keeps its latest note until a counted reply has another.
 
 Cards and files:
-- cards.csv needs the columns front and back. A blank side, a control character or a repeated front
-  stops the run.
+- cards.csv needs the columns front and back. A blank side, an ASCII control character or a repeated
+  front stops the run. Other control characters are replaced when they're printed.
 - A card is known by its front, apart from spacing and how accents are encoded. Changing the front
   starts a new card. A card that's removed and put back keeps its progress.
 - schedule.json counts as damaged if a card's repetitions or ease is over a million plus the number

@@ -269,11 +269,16 @@ test "a reply that isn't understood is reported, and changes nothing" with scena
   })
 }
 
-test "a note can't send control characters to the terminal" with scenarios {
+test "neither a card nor a note can send control characters to the terminal" with scenarios {
   with_deck(() => {
-    write_file("in", reply("a", perro, 7, "4, \u{1b}[1m"))
-    expect run_command("run es in --today 2027-01-07").exit_code == 0
-    expect run_command("list es").stdout.lines()[1].ends_with("2.50  \u{fffd}[1m")
+    deck = "front,back\n\u{9b}1m,bold\n"
+    write_file("es/cards.csv", deck)
+    card_id = decks.parse("test", deck).cards_by_id.keys()[0]
+    write_file("in", reply("a", card_id, 7, "4, \u{1b}[1m"))
+    expect run_command("run es in --today 2027-01-07").stdout.starts_with("\u{fffd}1m: grade 4")
+
+    row = run_command("list es").stdout.lines()[1]
+    expect row.starts_with("\u{fffd}1m ") and row.ends_with("2.50  \u{fffd}[1m")
   })
 }
 
