@@ -35,9 +35,9 @@ pub fn read(text: Str) -> Answer {
       and result.note == to_note(after_grade, own[1..])
   }
 
-  // A reply whose new text is one digit from 0 to 5 is always understood.
-  claim if own is [only] and only.bytes is [digit] and digit is '0'..='5' {
-    succeeds and result.grade == digit - '0'
+  // A digit from 0 to 5 on the first line, with no other new text, is always understood.
+  claim if quoting.is_lone_digit(all_lines) and all_lines[0][0] <= '5' {
+    succeeds and result.grade == all_lines[0][0] - '0'
   }
 
   lines = quoting.own_lines(text)

@@ -41,6 +41,9 @@ pub fn Inbox.add_mailbox(
   // A single message gives at most one review, which is read from all of it as it was saved.
   claim if not mbox.is_mbox(name, file) { @dated.size <= (old @dated).size + 1 }
   claim before replies.read(bytes) { mbox.is_mbox(name, file) or bytes == mbox.only_message(file) }
+  claim if not mbox.is_mbox(name, file) and not mbox.only_message(file).is_empty() {
+    Inbox.add_message called
+  }
 
   mbox.each_message(name, file, message => @add_message(name, message, deck, schedule, calendar))
 }

@@ -50,6 +50,8 @@ claim before folders.save_schedule(folder, _) {
   last next_batch returned batch and folders.save_flashcards(folder, batch) returned _
 }
 
+claim never uses Schedule.mark_written except [next_batch]
+
 claim never uses files except [
   files.read,
   folders.create,

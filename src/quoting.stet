@@ -14,7 +14,7 @@ const from_labels: List<Text> = [
 pub spec fn is_new_text(lines: [Str], at: Int) -> Bool {
   0 <= at < lines.size
     and not lines[at].starts_with(">")
-    and every above in lines[..at] { not is_on_wrote(above) }
+    and every line in lines[..at + 1] { not is_on_wrote(line) }
 }
 
 // New text with only blank and quoted lines above it.
@@ -22,6 +22,14 @@ pub spec fn is_first_new_text(lines: [Str], at: Int) -> Bool {
   is_new_text(lines, at)
     and not lines[at].is_empty()
     and every above in lines[..at] { above.is_empty() or above.starts_with(">") }
+}
+
+// The first line is one ASCII digit, and the rest is blank, quoted or part of an earlier message.
+pub spec fn is_lone_digit(lines: [Str]) -> Bool {
+  lines.size > 0
+    and lines[0].size == 1
+    and lines[0][0].is_digit()
+    and every at in 1..lines.size { lines[at].is_empty() or not is_new_text(lines, at) }
 }
 
 // The first word is "On", whatever marks come before it and whatever space follows it.
@@ -44,6 +52,8 @@ pub fn own_lines(text: Str) -> List<Str> {
     any at, candidate in all_lines { candidate == first and is_first_new_text(all_lines, at) }
   }
 
+  claim if is_lone_digit(all_lines) { result == [all_lines[0]] }
+
   lines = trimmed_lines(text)
   var own = List<Str>()
   for at, line in lines {
@@ -51,6 +61,8 @@ pub fn own_lines(text: Str) -> List<Str> {
     invariant if own.is_empty() {
       every above in lines[..at] { above.is_empty() or above.starts_with(">") }
     }
+
+    invariant if is_lone_digit(lines) and at > 0 { own == [lines[0]] }
 
     if ends_own_text(lines[at..]) { break }
     if not line.is_empty() and not line.starts_with(">") { own.push(line) }
@@ -85,6 +97,8 @@ fn is_invisible(c: Char) -> Bool { c.is_space() or unicode.is_default_ignorable(
 // Whether nothing from the first of these lines on is the learner's.
 fn ends_own_text(rest: [Str]) -> Bool {
   require not rest.is_empty()
+
+  claim if rest[0].size == 1 and rest[0][0].is_digit() { not result }
 
   is_divider(rest[0]) or starts_attribution(rest) or starts_copied_header(rest)
 }

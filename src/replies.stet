@@ -28,6 +28,11 @@ pub fn read(bytes: [u8]) -> Reply? {
       and reply.tag == answered_tag(parsed.0.headers)
   }
 
+  // Only a message with a flashcard's Message-ID is passed over.
+  claim if succeeds and result is none {
+    message_id(parsed.0.headers) is some(tagged) and flashcards.find_tag(tagged) is not none
+  }
+
   (message, problems) = mime.parse(bytes, mime.Limits {})
   headers = message.headers
   id = message_id(headers)
