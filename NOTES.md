@@ -54,7 +54,7 @@ Cards and files:
 - A card is known by its front, apart from spacing and how accents are encoded. Changing the front
   starts a new card. A card that's removed and put back keeps its progress.
 - schedule.json counts as damaged if a card's repetitions or ease is over a million plus the number
-  of replies applied, or its interval is over seven million times that. No run can save such numbers.
+  of replies applied, or its interval is over seven million times that. No run saves such numbers.
 - After a crash, a flashcard may be written a second time, with the same name and Message-ID.
 - A file is an mbox if it begins with a "From " line and its name doesn't end in .eml. Any other
   file is one message, whatever follows in it.
