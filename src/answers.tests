@@ -38,6 +38,22 @@ test "an old grade is never read" {
   expect read("> On\u{a0}Thursday, Ann wrote:\n5") fails Unclear.no_own_text
 }
 
+test "the number that begins an attribution isn't a grade" {
+  attribution = each(
+    "5 Jan, Ann wrote:",
+    "2 hours ago, Ann wrote:",
+    "5. jan. 27 kl. 08.00 skrev Ann:",
+    "٥ يناير ٢٠٢٧ ٨:٠٠ ص، كتب Ann:",
+    "5 Jan 2027 08:00, Ann <ann@example.org>",
+  )
+
+  expect read("{attribution}\n> 1") fails Unclear.no_own_text
+}
+
+test "an attribution with no date isn't a note" {
+  expect read("4\n\nFlashcards wrote:\n> Question: perro") == Answer { grade: 4, note: "" }
+}
+
 test "any note after a grade leaves that grade or none" (grade: Grade, note: Text) {
   answer = read("{grade} {note}") catch _ { return }
   expect answer.grade == grade
