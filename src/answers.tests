@@ -54,6 +54,36 @@ test "an attribution with no date isn't a note" {
   expect read("4\n\nFlashcards wrote:\n> Question: perro") == Answer { grade: 4, note: "" }
 }
 
+// Writes the digits in the script whose zero is given.
+fn in_script(text: Str, zero: Char) -> Text {
+  var written = ""
+  for c in text.chars {
+    moved = c.to_digit(10).map(digit => Char.of(u32(Int(zero) + Int(digit))) else c)
+    written.push_char(moved else c)
+  }
+
+  written
+}
+
+fn expect_only_typed_text_is_read(added: Str) {
+  expect read(added) fails Unclear.no_own_text
+  expect read("4\n{added}") == Answer { grade: 4, note: "" }
+  expect read("2, mine\n\n{added}") == Answer { grade: 2, note: "mine" }
+}
+
+test "whatever introduces a marked quotation gives no grade or note" (words: Text) {
+  start = each("", "2 hours ago, ", "5 Jan, ", "٥ ", "Grade 3 ")
+  line = "{start}{unicode.words(words).join(" ")}{each(" wrote:", " a écrit :", "写道：")}"
+  expect_only_typed_text_is_read("{line}{each("\n", "\n\n")}> 1")
+}
+
+test "a dated attribution gives no grade or note, even above an unmarked quotation" {
+  date = each("5 Jan 2027", "5. jan. 27 kl. 08.00", "5-Jan-27 8:00", "2027/1/5")
+  when = in_script(date, each('0', '٠', '۰', '०', '０'))
+  who = each("skrev Ann:", "Ann <ann@example.org>", "Ann<ann@example.org> пишет:  Question: perro")
+  expect_only_typed_text_is_read("{when}, {who}\n{each("> 1", "1")}")
+}
+
 test "any note after a grade leaves that grade or none" (grade: Grade, note: Text) {
   answer = read("{grade} {note}") catch _ { return }
   expect answer.grade == grade
