@@ -31,8 +31,10 @@ Reading a reply:
   script. `4.5`, `3-4`, `3 or 4`, `4/5` and a second line that's only a grade are all reported.
 - Punctuation or a line break after the grade starts a note, which may have digits.
 - New text ends at an "On … wrote:" line even if that's quoted, wrapped or oddly spaced, so a grade
-  typed at the bottom of such a reply is reported. It also ends at a dated line that ends with a
-  colon, a copied From header, a rule of dashes or underscores, and a signature.
+  typed at the bottom of such a reply is reported. It also ends at a copied From header, a rule of
+  dashes or underscores, and a signature.
+- In other words and languages, such a line is one that has two of a date, an address and a final
+  colon, or that ends with a colon just above lines quoted with `>`.
 - A reply is reported if it has only HTML, has no Message-ID, is damaged, is automatic, or answers a
   flashcard for a later day than today. So is mail that answers no card in the deck.
 - A reported reply isn't remembered, so it's reported on each run until it's mended or removed.

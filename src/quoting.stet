@@ -100,7 +100,10 @@ fn ends_own_text(rest: [Str]) -> Bool {
 
   claim if rest[0].size == 1 and rest[0][0].is_digit() { not result }
 
-  is_divider(rest[0]) or starts_attribution(rest) or starts_copied_header(rest)
+  is_divider(rest[0])
+    or starts_attribution(rest)
+    or introduces_quotation(rest)
+    or starts_copied_header(rest)
 }
 
 // A signature's start, or a rule such as "-----Original Message-----".
@@ -108,22 +111,37 @@ fn is_divider(line: Str) -> Bool {
   line == "--" or ["---", "___", "Sent from my "].any(start => line.starts_with(start))
 }
 
-// An attribution is "On … wrote:". In other languages it's known by a date or an address, and a
+// An attribution is "On … wrote:". In other languages it's known by two of a date, an address and a
 // final colon. Some begin with the day of the month, which would otherwise pass for a grade.
 fn starts_attribution(rest: [Str]) -> Bool {
   require not rest.is_empty()
   claim if is_on_wrote(rest[0]) { result }
 
-  is_dated = has_date_or_address(rest[0])
-  if not begins_with_on(rest[0]) and not is_dated { return false }
+  has_when = has_date(rest[0])
+  has_who = rest[0].contains("@")
+  if has_when and has_who and rest[0].contains("<") { return true }
+
+  is_stamped = has_when or has_who
+  if not begins_with_on(rest[0]) and not is_stamped { return false }
 
   for at, line in rest.first_items(max_attribution_lines) {
     // A note directly above an attribution isn't the start of it.
     if at > 0 and (line.is_empty() or first_word(line) == "On") { return false }
-    if line.ends_with("wrote:") or (is_dated and ends_with_colon(line)) { return true }
+    if line.ends_with("wrote:") or (is_stamped and ends_with_colon(line)) { return true }
   }
 
   false
+}
+
+// An attribution may have neither a date nor an address, as in "Ann wrote:". Then it's known by its
+// place, unless the quotation below it has an attribution of its own.
+fn introduces_quotation(rest: [Str]) -> Bool {
+  [line, ..] = rest else return false
+  ends_with_colon(line)
+    and not line.starts_with(">")
+    and rest[1..].first_where(below => not below.is_empty()) is some(next)
+    and next.starts_with(">")
+    and not begins_with_on(next)
 }
 
 // Apple Mail quotes the attribution along with the message. Only ASCII is looked at, so that
@@ -140,9 +158,14 @@ fn first_word(line: Str) -> Str {
 
 fn ends_with_colon(line: Str) -> Bool { line.ends_with(":") or line.ends_with("：") }
 
-fn has_date_or_address(line: Str) -> Bool {
-  shape = line.bytes.map(byte => if byte.is_digit() { u8('0') } else { byte })
-  ["0000", "0:00", "@"].any(pattern => shape.contains(pattern))
+// A year or a time of day, in the digits of any script that a grade may be in.
+fn has_date(line: Str) -> Bool {
+  var shape = ""
+  for c in line.chars {
+    shape.push_char(if unicode.is_digit(c) { '0' } else { c })
+  }
+
+  ["0000", "0:00", "00.00"].any(pattern => shape.contains(pattern))
 }
 
 fn starts_copied_header(rest: [Str]) -> Bool {

@@ -71,9 +71,15 @@ test "a note that only resembles one of those is kept" {
     "Later On I wrote:",
     "- plural is irregular",
     "first seen in 2026",
+    "ann@example.org taught me at 10:30",
   )
 
-  expect own("3\n{note}\n\nOn Thursday, Cards wrote:\n> 1") == "3|{note}"
+  expect own("3\n{note}\n\n{each("", "> ")}On Thursday, Cards wrote:\n> 1") == "3|{note}"
+}
+
+test "a colon ends nothing if it's quoted, or if new text follows it" {
+  expect own("2, I wrote:\npero\n\n> 1") == "2, I wrote:|pero"
+  expect own("> Question: fill in:\n> 1\n4") == "4"
 }
 
 test "a note directly above the attribution is kept" {
