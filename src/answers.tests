@@ -50,6 +50,12 @@ test "the number that begins an attribution isn't a grade" {
   expect read("{attribution}\n> 1") fails Unclear.no_own_text
 }
 
+test "a quotation that begins on the attribution's own line isn't new text" {
+  added = "  On Thu, Jan 7 at 8:00, Flashcards wrote:   Question: perro\n\nAnswer: dog"
+  expect read("4\n\n{added}") == Answer { grade: 4, note: "" }
+  expect read("> On Thursday, Ann wrote: last time\n2") fails Unclear.no_own_text
+}
+
 test "an attribution with no date isn't a note" {
   expect read("4\n\nFlashcards wrote:\n> Question: perro") == Answer { grade: 4, note: "" }
 }
