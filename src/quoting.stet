@@ -32,9 +32,10 @@ pub spec fn is_lone_digit(lines: [Str]) -> Bool {
     and every at in 1..lines.size { lines[at].is_empty() or not is_new_text(lines, at) }
 }
 
-// The first word is "On", whatever marks come before it and whatever space follows it.
+// The first word is "On", whatever marks come before it and whatever space follows it. The
+// quotation may begin on the same line.
 spec fn is_on_wrote(line: Str) -> Bool {
-  line.ends_with("wrote:") and any at in 0..line.size - 2 {
+  line.contains("wrote:") and any at in 0..line.size - 2 {
     appears_at(line, "On", at)
       and not line[at + 2].is_letter()
       and every byte in line.bytes[..at] { not byte.is_letter() and not byte.is_digit() }
