@@ -30,9 +30,9 @@ Reading a reply:
 - The grade begins the first line of new text, after an optional "Grade:". It may be a digit of any
   script. `4.5`, `3-4`, `3 or 4`, `4/5` and a second line that's only a grade are all reported.
 - Punctuation or a line break after the grade starts a note, which may have digits.
-- New text ends at an "On … wrote:" line even if that's quoted, wrapped or oddly spaced, so a grade
-  typed at the bottom of such a reply is reported. It also ends at a copied From header, a rule of
-  dashes or underscores, and a signature.
+- New text ends at an "On … wrote:" line even if that's quoted, wrapped, oddly spaced or has more
+  text after it, so a grade typed at the bottom of such a reply is reported. It also ends at a
+  copied From header, a rule of dashes or underscores, and a signature.
 - In other words and languages, such a line is one that has two of a date, an address and a final
   colon, or that ends with a colon just above lines quoted with `>`.
 - A reply is reported if it has only HTML, has no Message-ID, is damaged, is automatic, or answers a

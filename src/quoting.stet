@@ -122,13 +122,16 @@ fn starts_attribution(rest: [Str]) -> Bool {
   has_who = rest[0].contains("@")
   if has_when and has_who and rest[0].contains("<") { return true }
 
+  is_english = begins_with_on(rest[0])
   is_stamped = has_when or has_who
-  if not begins_with_on(rest[0]) and not is_stamped { return false }
+  if not is_english and not is_stamped { return false }
 
   for at, line in rest.first_items(max_attribution_lines) {
     // A note directly above an attribution isn't the start of it.
     if at > 0 and (line.is_empty() or first_word(line) == "On") { return false }
-    if line.ends_with("wrote:") or (is_stamped and ends_with_colon(line)) { return true }
+    if (is_english and line.contains("wrote:")) or (is_stamped and ends_with_colon(line)) {
+      return true
+    }
   }
 
   false

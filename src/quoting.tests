@@ -57,7 +57,8 @@ test "a copied header is known in each language" {
 test "no marks or spaces hide an attribution" {
   marks = each("", "> ", ">>", "> > ", ">\u{a0}", "\u{200f}> \u{202b}", ">\u{fffd}", "| ")
   space = each(" ", "\u{a0}", "\u{202f}", "\t", "\u{200e} ", "\u{fffd}", "Â\u{a0}", "\n")
-  start = "{marks}On{space}Thursday, Ann{each(" ", "\n> ")}wrote:{each("", " ", "\u{202c}")}"
+  end = each("", " ", "\u{202c}", " Question: perro")
+  start = "{marks}On{space}Thursday, Ann{each(" ", "\n> ")}wrote:{end}"
   expect own("{start}\n5") == ""
   expect own("4\n{start}\n5") == "4"
 }
@@ -69,6 +70,7 @@ test "a note that only resembles one of those is kept" {
     "I wrote:",
     "Once I wrote:",
     "Later On I wrote:",
+    "at 10:30 I wrote: pero",
     "- plural is irregular",
     "first seen in 2026",
     "ann@example.org taught me at 10:30",
