@@ -68,7 +68,7 @@ test "a reply needs a Message-ID" {
 }
 
 test "a Message-ID is kept exactly, even if it looks a little like a flashcard's" {
-  id = each("AbC@Example.org", "vocab-1@vocab.example")
+  id = each("AbC@Example.org", "vocab-1@vocab.example", "re-vocab-2027-01-07-aaaa@example.org")
   expect read("Message-ID: <{id}>\n{reply_field}\n4\n")?.message_id == id
 }
 
