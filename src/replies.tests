@@ -72,6 +72,13 @@ test "a Message-ID is kept exactly, even if it looks a little like a flashcard's
   expect read("Message-ID: <{id}>\n{reply_field}\n4\n")?.message_id == id
 }
 
+test "a reply is read, whatever its Message-ID adds to the flashcard's" (extra: List<u8>) {
+  added = each("re-", ".1", "vocab-") + codec.hex(extra)
+  tag = "vocab-2027-01-07-aaaa"
+  id = each("{added}{tag}@example.org", "{tag}{added}@example.org", "{added}@{tag}")
+  expect read("Message-ID: <{id}>\n{reply_field}\n4\n")?.message_id == id
+}
+
 test "an automatic reply is refused" {
   expect read("{fields}Auto-Submitted: auto-replied\n\n2 weeks away\n") fails Unreadable.automatic
   expect answer_of("{fields}Auto-Submitted: No\n\n2\n")?.grade == 2
