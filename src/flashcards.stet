@@ -34,6 +34,14 @@ pub fn find_tag(text: Str) -> Tag? {
   text.split_text(tag_prefix).list()[1..].filter_map(parse_tag).pop()
 }
 
+// A flashcard's Message-ID is just its tag and a domain. A reply's may be built from that.
+pub fn is_own_id(message_id: Str) -> Bool {
+  local_part = message_id.cut('@').0
+  find_tag(local_part) is some(tag)
+    and local_part == "{tag}"
+    and tag.card_id.bytes.all(byte => byte.to_digit(16) is not none)
+}
+
 fn parse_tag(after_prefix: Str) -> Tag? {
   date = after_prefix.first_bytes(date_size)
   day = try Date.parse(date)

@@ -30,13 +30,13 @@ pub fn read(bytes: [u8]) -> Reply? {
 
   // Only a message with a flashcard's Message-ID is passed over.
   claim if succeeds and result is none {
-    message_id(parsed.0.headers) is some(tagged) and flashcards.find_tag(tagged) is not none
+    message_id(parsed.0.headers) is some(tagged) and flashcards.is_own_id(tagged)
   }
 
   (message, problems) = mime.parse(bytes, mime.Limits {})
   headers = message.headers
   id = message_id(headers)
-  if id is some(own_id) and flashcards.find_tag(own_id) is not none { return none }
+  if id is some(own_id) and flashcards.is_own_id(own_id) { return none }
 
   tag = answered_tag(headers) else fail Unreadable.no_flashcard
   if is_automatic(headers) { fail Unreadable.automatic }
