@@ -98,6 +98,17 @@ test "a reply to one deck doesn't grade the same word in another" with scenarios
   })
 }
 
+test "a flashcard is passed over even if the mail service replaced its Message-ID" with scenarios {
+  with_deck(() => {
+    flashcard = first_flashcard("fr", "--to ann@example.org")
+    write_file("in", flashcard.replace("Message-ID: <vocab-", "Message-ID: <replaced-"))
+    expect run_command("run fr in --today 2027-01-07") == CommandResult {
+      stdout: "Replies: 0 new, 0 seen before, 0 not understood.\n"
+        + "Wrote 0 flashcards for 2027-01-07.\n",
+    }
+  })
+}
+
 // The simulated clock starts on 1 March, just after 09:00 UTC.
 test "today is the day where the learner is" with scenarios {
   (time_zone, today) = each(("UTC", "2027-03-01"), ("HST10", "2027-02-28"))
