@@ -1,6 +1,7 @@
 import csv
 import extra/mime
 import ./answers
+import ./replies
 
 fn thursday() -> Date { Date.of(2027, 1, 7) else panic("that's a date") }
 
@@ -32,6 +33,29 @@ test "a flashcard has its headers, both sides and the last note" {
   expect lines[0] == "Question: niño"
   expect lines.last_items(2) == ["Answer: child", "Your note: not nino"]
   expect not lines.join(" ").first_bytes(250).contains("child")
+}
+
+// Gives a header field another value, or removes it.
+fn with_field(message: Str, name: Str, value: Str?) -> Text {
+  others = message.lines().filter(line => not line.starts_with("{name}:")).join("\n")
+  if value is some(text) { "{name}: {text}\n{others}" } else { others }
+}
+
+test "a flashcard is told from other mail, whatever a mail service changes" {
+  sent = written(Card { id: "0123456789ab", front: each("perro", "niño"), back: "a word" })
+  relayed = with_field(sent, "From", each("Flashcards <a@relay.example>", `"Flashcards" <b@x>`))
+  threaded = with_field(relayed, "References", each(none, "<thread@relay.example>"))
+  replaced = with_field(threaded, "Message-ID", each(none, "<1@relay.example>"))
+  expect replies.read(replaced) is none
+  expect replies.read(with_field(threaded, "Auto-Submitted", none)) is none
+
+  bounce = with_field(replaced, "From", "Mail Delivery <postmaster@relay.example>")
+  expect replies.read(bounce) fails replies.Unreadable.automatic
+  expect replies.read(with_field(replaced, "Subject", "News")) fails replies.Unreadable.no_flashcard
+
+  // A learner may reply from the flashcards' own address and name.
+  typed = with_field(with_field(threaded, "Message-ID", "<r@x>"), "Auto-Submitted", none)
+  expect replies.read(typed.cut_text("\n\n").0 + "\n\n4\n")?.answer.grade == 4
 }
 
 test "a tag is found in a Message-ID or a subject" {
