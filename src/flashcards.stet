@@ -2,8 +2,10 @@
 
 import smtp
 import time { Date }
+import extra/mime
 import ./decks { Card }
 
+const sender_name = "Flashcards"
 const tag_prefix = "vocab-"
 const date_size = "YYYY-MM-DD".size
 
@@ -42,6 +44,13 @@ pub fn is_own_id(message_id: Str) -> Bool {
     and tag.card_id.bytes.all(byte => byte.to_digit(16) is not none)
 }
 
+// Whether a message has the sender's name and the subject that `write` gives one. A mail service
+// keeps those, even if it replaces the Message-ID and the address.
+pub fn has_own_heading(headers: mime.Headers) -> Bool {
+  mime.parse_mailboxes_lossy(headers.get("from") else []).any(from => from.name == sender_name)
+    and find_tag(headers.get_text("subject") else "") is not none
+}
+
 fn parse_tag(after_prefix: Str) -> Tag? {
   date = after_prefix.first_bytes(date_size)
   day = try Date.parse(date)
@@ -55,7 +64,7 @@ pub data Addresses { sender: smtp.Address, learner: smtp.Address }
 pub fn write(card: Card, note: Str, addresses: Addresses, day: Date, now: Moment) -> Text {
   tag = Tag { card_id: card.id, day }
   mail = smtp.Mail {
-    sender: smtp.Mailbox { name: "Flashcards", address: addresses.sender },
+    sender: smtp.Mailbox { name: sender_name, address: addresses.sender },
     to: [smtp.Mailbox { name: "", address: addresses.learner }],
     subject: "{card.front} [{tag}]",
     text: body(card, note),

@@ -28,8 +28,8 @@ pub fn read(bytes: [u8]) -> Reply? {
       and reply.tag == answered_tag(parsed.0.headers)
   }
 
-  // Only a message with a flashcard's Message-ID is passed over.
-  claim if succeeds and result is none {
+  // What a person sent is passed over only if it has a flashcard's Message-ID.
+  claim if succeeds and result is none and not is_automatic(parsed.0.headers) {
     message_id(parsed.0.headers) is some(tagged) and flashcards.is_own_id(tagged)
   }
 
@@ -37,6 +37,7 @@ pub fn read(bytes: [u8]) -> Reply? {
   headers = message.headers
   id = message_id(headers)
   if id is some(own_id) and flashcards.is_own_id(own_id) { return none }
+  if is_automatic(headers) and flashcards.has_own_heading(headers) { return none }
 
   tag = answered_tag(headers) else fail Unreadable.no_flashcard
   if is_automatic(headers) { fail Unreadable.automatic }
