@@ -310,6 +310,19 @@ test "an earlier message that's copied into an .eml file isn't a reply of its ow
   })
 }
 
+test "replies that were joined into one message are reported" with scenarios {
+  with_deck(() => {
+    write_file("all.mbox", single(reply("a", perro, 7, "4")) + single(reply("b", nino, 7, "1")))
+    expect run_command("run es all.mbox --today 2027-01-07") == CommandResult {
+      exit_code: 1,
+      stdout: "Replies: 0 new, 0 seen before, 1 not understood.\n"
+        + "Wrote 2 flashcards for 2027-01-07.\n",
+      stderr: "all.mbox:1: skipped \"Re: a card\": another message is joined to it, "
+        + "so save each by itself or in a real mbox file\n",
+    }
+  })
+}
+
 test "a quoted From line in an .eml file isn't a note" with scenarios {
   with_deck(() => {
     write_file("in.eml", single(reply("a", perro, 7, "4\n>From my notes: 5")))
