@@ -11,10 +11,10 @@ fn reply(id: Str, date: Str, body: Str = "4", asked: Int = 7) -> Text {
 }
 
 // It's the 10th, in Tokyo.
-fn inbox_of(file: Str, cards: Deck, schedule: Schedule) -> Inbox {
+fn inbox_of(file: Str, cards: Deck, schedule: Schedule, name: Str = "in") -> Inbox {
   tokyo = zone.parse_posix("JST-9") else panic("that's a zone")
   var inbox = Inbox.new()
-  inbox.add_mailbox("in", file, cards, schedule, Calendar { zone: tokyo, today: january(10) })
+  inbox.add_mailbox(name, file, cards, schedule, Calendar { zone: tokyo, today: january(10) })
   inbox
 }
 
@@ -73,4 +73,40 @@ test "a reply to a card that has gone is reported, unless it was applied before"
   _ = schedule.apply_all(reviews_of(file))
   inbox = inbox_of(file, deck("gato,cat"), schedule)
   expect inbox.problems.is_empty() and inbox.seen_before == 1
+}
+
+type Kind = plain | attributed | multipart | folded_id | repeat | flashcard
+
+fn saved(kind: Kind, id: Str) -> Text {
+  message = match kind {
+    :plain => reply(id, "")
+    :attributed => reply(id, "", body: "4\n\nOn Thursday, Ann wrote:\n> 5")
+    :multipart => reply(id, "", body: "--{id}\n\n4\n--{id}--")
+      .replace("Subject:", "Content-Type: multipart/mixed; boundary={id}\nSubject:")
+    :folded_id => reply(id, "").replace("Message-ID: ", "message-id:\n ")
+    :repeat => reply("applied", "")
+    :flashcard => "Message-ID: <vocab-2027-01-07-aaaa@example.com>\n\nQuestion: gato\n"
+  }
+
+  message.trim_prefix("From ann\n")
+}
+
+// Each message is saved with or without a "From " line above it.
+test "however messages are put in a file, no reply is lost in silence" (messages: [(Kind, Bool)]) {
+  name = each("in", "in.eml")
+  var schedule = Schedule.new(), file = "", new_ids = List<Text>()
+  _ = schedule.apply_all(reviews_of(reply("applied", "")))
+  for at, (kind, is_marked) in messages {
+    if is_marked { file.add("From ann\n") }
+    file.add(saved(kind, "r{at}"))
+    if kind is not :repeat | :flashcard { new_ids.push("r{at}") }
+  }
+
+  inbox = inbox_of(file.replace("\n", each("\n", "\r\n")), deck(), schedule, name)
+  reviews = inbox.reviews()
+  expect reviews.all(review => review.answer.note.is_empty())
+  if inbox.problems.is_empty() { expect reviews.map(review => review.message_id) == new_ids }
+
+  is_real_mbox = name == "in" and messages.all(((_, is_marked)) => is_marked)
+  if is_real_mbox or messages.size == 1 { expect inbox.problems.is_empty() }
 }
