@@ -60,5 +60,7 @@ Cards and files:
   of replies applied, or its interval is over seven million times that. No run saves such numbers.
 - After a crash, a flashcard may be written a second time, with the same name and Message-ID.
 - A file is an mbox if it begins with a "From " line and its name doesn't end in .eml. Any other
-  file is one message, whatever follows in it.
+  file is one message.
+- A message that has another joined to it, as after `cat *.eml`, is reported, and neither is applied.
+  The other is known by an unquoted Message-ID field that isn't among the first one's references.
 - A mailbox file is read into memory whole, and is never changed.

@@ -20,6 +20,9 @@ table Mismatch     | message: Str {
   future_flashcard | "it answers a flashcard for a day that hasn't come"
 }
 
+const joined_reason =
+  "another message is joined to it, so save each by itself or in a real mbox file"
+
 data DatedReview { sent: Moment?, review: Review }
 
 pub type Inbox {
@@ -56,16 +59,18 @@ fn Inbox.add_message(
   schedule: Schedule,
   calendar: Calendar,
 ) {
+  spec is_joined = replies.has_joined_message(message.bytes)
   spec is_repeat = replies.message_id(mime.Headers.parse(message.bytes)) is some(seen)
     and schedule.applied.has(seen)
   claim (old @dated).is_prefix_of(@dated) and (old @problems).is_prefix_of(@problems)
 
-  // A message is reviewed or reported, never both, unless it's a repeat or a flashcard.
+  // A message is reviewed or reported, never both, unless it's just a repeat or a flashcard.
   claim @dated.size + @problems.size - (old @dated).size - (old @problems).size
-    == if is_repeat or replies.read(message.bytes) returns none { 0 } else { 1 }
+    == if not is_joined and (is_repeat or replies.read(message.bytes) returns none) { 0 } else { 1 }
 
   // Just the new replies that are understood and fit the deck become reviews.
-  claim if not is_repeat
+  claim if not is_joined
+      and not is_repeat
       and replies.read(message.bytes) returns some(reply)
       and fits(reply, deck, calendar) {
     @dated.size == (old @dated).size + 1
@@ -76,7 +81,13 @@ fn Inbox.add_message(
     @dated.size == (old @dated).size
   }
 
-  // This comes first, so that an old reply isn't reported once its card has left the deck.
+  // Even a repeat or a flashcard may have a new reply joined to it.
+  if replies.has_joined_message(message.bytes) {
+    @problems.push(to_problem(name, message, joined_reason))
+    return
+  }
+
+  // This comes next, so that an old reply isn't reported once its card has left the deck.
   headers = mime.Headers.parse(message.bytes)
   if replies.message_id(headers) is some(id) and schedule.applied.has(id) {
     @seen_before += 1
@@ -90,9 +101,13 @@ fn Inbox.add_message(
       Mismatch(why) => why.message
     }
 
-    subject = headers.get_text("subject") else ""
-    @problems.push(Problem { file: name, line: message.line, subject, reason })
+    @problems.push(to_problem(name, message, reason))
   }
+}
+
+fn to_problem(file: Str, message: mbox.Message, reason: Str) -> Problem {
+  subject = mime.Headers.parse(message.bytes).get_text("subject") else ""
+  Problem { file, line: message.line, subject, reason }
 }
 
 // In the order that they were written, since a mailbox may have the newest first. Those with no

@@ -298,14 +298,19 @@ fn single(message: Str) -> Text { message.trim_prefix("From ann@example.org\n") 
 
 test "an earlier message that's copied into an .eml file isn't a reply of its own" with scenarios {
   with_deck(() => {
-    own = reply("a", perro, 7, "")
+    (references, reason) = each(
+      ("References: <old@x>\n", "it has no new text above the quoted message"),
+      ("", "another message is joined to it, so save each by itself or in a real mbox file"),
+    )
+
+    own = reply("a", perro, 7, "").replace("Subject:", "{references}Subject:")
     earlier = "From ann Thu Jan 7\nSubject: [vocab-2027-01-07-{perro}]\nMessage-ID: <old@x>\n\n5\n"
     write_file("in.eml", each(own.bytes, single(own).bytes) + earlier)
     expect run_command("run es in.eml --today 2027-01-07") == CommandResult {
       exit_code: 1,
       stdout: "Replies: 0 new, 0 seen before, 1 not understood.\n"
         + "Wrote 2 flashcards for 2027-01-07.\n",
-      stderr: "in.eml:1: skipped \"Re: a card\": it has no new text above the quoted message\n",
+      stderr: "in.eml:1: skipped \"Re: a card\": {reason}\n",
     }
   })
 }

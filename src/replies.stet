@@ -50,6 +50,36 @@ pub fn read(bytes: [u8]) -> Reply? {
   }
 }
 
+// Whether another message follows this one's text, as it does if saved messages were joined with no
+// "From " line between them. A quotation may copy the header of an earlier message in the
+// conversation, and an attachment may be a message, so those don't count.
+pub fn has_joined_message(bytes: [u8]) -> Bool {
+  (message, _) = mime.parse(bytes, mime.Limits {})
+  tail = if message.is_multipart and message.parts.last() is some(last) {
+    bytes[last.end..]
+  } else {
+    message.body
+  }
+
+  earlier = Set.of(ids_in(message.headers, "in-reply-to") + ids_in(message.headers, "references"))
+  copied_ids(tail).any(id => not earlier.has(id))
+}
+
+// The ids of the Message-ID fields in a text. A field may be folded onto the next line.
+fn copied_ids(text: [u8]) -> List<Text> {
+  field = "message-id:"
+  var ids = List<Text>(), rest = text
+  while rest.cut('\n') is (line, some(after)) {
+    rest = after
+    if not line.first_items(field.size).equals_no_case_ascii(field) { continue }
+    if mime.parse_message_ids(concat([line, after.cut('\n').0])).first() is some(id) {
+      ids.push(id)
+    }
+  }
+
+  ids
+}
+
 pub fn message_id(headers: mime.Headers) -> Text? {
   ids_in(headers, "message-id").first_where(id => not id.is_empty())
 }

@@ -58,6 +58,17 @@ test "a quotation goes on into the next part" {
   expect read(multipart("mixed", parts)) fails answers.Unclear.no_own_text
 }
 
+test "a quoted or attached message isn't a joined one" {
+  references = "References: <r0@x>\n"
+  copied = each("Message-ID: <vocab-2027-01-07-aaaa@example.com>", "Message-Id:\n <r0@x>")
+  expect not has_joined_message("{fields}{references}\n4\n\nFrom: Ann\n{copied}\n\n> 5\n")
+  expect not has_joined_message("{fields}\n4\n\n> Message-ID: <r0@x>\n> 5\n")
+
+  attached = "Content-Type: message/rfc822\n\nMessage-ID: <r0@x>\n\n5"
+  expect not has_joined_message(multipart("mixed", ["\n4", attached]))
+  expect has_joined_message(multipart("mixed", ["\n4", attached]) + "Message-ID: <r2@x>\n\n5")
+}
+
 test "a damaged reply is refused" {
   expect read("{fields}Content-Transfer-Encoding: base64\n\nNAo*!N\n") fails Unreadable.damaged
   expect read(multipart("mixed", ["\n4"]).trim_suffix("--b--\n")) fails Unreadable.damaged
@@ -89,5 +100,8 @@ test "a flashcard isn't a reply" {
 }
 
 test "no header or body causes a panic" (header: List<u8>, body: List<u8>) {
-  _ = read(concat([fields, header, "\n\n", body])) catch _ { return }
+  message =
+    concat([fields, each("", "Content-Type: multipart/mixed; boundary=b\n"), header, "\n\n", body])
+  _ = has_joined_message(message)
+  _ = read(message) catch _ { return }
 }
