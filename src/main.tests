@@ -242,6 +242,15 @@ test "a late reply counts from its own day, and its card is next written as prin
   })
 }
 
+test "a slow clock doesn't put a reply before the one to an earlier flashcard" with scenarios {
+  with_deck(() => {
+    misdated = reply("b", perro, 8, "5").replace("Date: 8 Jan 2027", "Date: 1 Jan 1970")
+    write_file("in", reply("a", perro, 7, "1") + misdated)
+    expect run_command("run es in --today 2027-01-08").stdout.lines()[..2]
+      == ["perro: grade 1, next due 2027-01-08", "perro: grade 5, next due 2027-01-09"]
+  })
+}
+
 test "running twice on the same file gives the same schedule" with scenarios {
   with_deck(() => {
     write_file(
