@@ -115,6 +115,9 @@ fn to_problem(file: Str, message: mbox.Message, reason: Str) -> Problem {
 pub fn Inbox.reviews(self) -> List<Review> {
   claim is_permutation(result, @dated.map(each => each.review))
 
+  // No review is applied after one that counts from a later day.
+  claim every at in 1..result.size { result[at - 1].answered <= result[at].answered }
+
   @dated
     .sorted_by(each => (each.sent is none, each.sent else Moment.epoch()))
     .map(each => each.review)
