@@ -46,7 +46,8 @@ Scheduling:
 - A new card is due at once, with an ease of 2.5. There's no daily limit on cards.
 - Intervals are 1 day, 6 days, and then the last interval times the ease from before the grade,
   rounded to the nearest day, with halves going up.
-- Replies in one run are applied in the order of their Date headers, with undated ones last.
+- Replies in one run are applied in the order of the days that they count from, and then of their
+  Date headers, with undated ones last.
 - An interval counts from the reply's date in the local time zone, but never from before its
   flashcard's day or after today. An undated reply counts from today.
 - A card keeps its latest note until a counted reply has another.

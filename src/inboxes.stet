@@ -110,8 +110,8 @@ fn to_problem(file: Str, message: mbox.Message, reason: Str) -> Problem {
   Problem { file, line: message.line, subject, reason }
 }
 
-// In the order that they were written, since a mailbox may have the newest first. Those with no
-// date come last.
+// In the order that they were written, since a mailbox may have the newest first. The day that each
+// counts from decides before its Date, which may be wrong. Those with no date come last.
 pub fn Inbox.reviews(self) -> List<Review> {
   claim is_permutation(result, @dated.map(each => each.review))
 
@@ -119,7 +119,7 @@ pub fn Inbox.reviews(self) -> List<Review> {
   claim every at in 1..result.size { result[at - 1].answered <= result[at].answered }
 
   @dated
-    .sorted_by(each => (each.sent is none, each.sent else Moment.epoch()))
+    .sorted_by(each => (each.review.answered, each.sent is none, each.sent else Moment.epoch()))
     .map(each => each.review)
 }
 
