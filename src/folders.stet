@@ -21,6 +21,8 @@ pub data Contents { addresses: Addresses, deck: Deck, schedule: Schedule }
 
 // Keeps any cards that are there. The settings come last, since they mark the work as finished.
 pub fn create(folder: Path, to: Address, from: Address) {
+  claim before io.save_new(_, _) { lock(folder) returned _ }
+
   io.make_folders(folder)
   _lock = lock(folder)
   if io.exists("{folder}/settings.json") { fail error.other("{folder} already has a deck") }
