@@ -13,7 +13,7 @@ again to reschedule the cards with SM-2. It only reads and writes files, and sen
 
 That leaves one .eml file for each due card in spanish/outbox. Send them however you like, such as:
 
-    for mail in spanish/outbox/*.eml; do sendmail -t < "$mail" && rm "$mail"; done
+    for mail in spanish/outbox/*.eml; do sendmail -i -t < "$mail" && rm "$mail"; done
 
 Reply with the grade first, above the quoted message, and then a note if you like: `4`, or
 `2, mixed it up with pero`. The note comes back with the card. Save your replies as an mbox file or
