@@ -6,13 +6,20 @@
 2. **Should a second pass of the same review count?** An unanswered card is written again each
    morning, so five passes in one sitting could put a word away for months. Here a grade of 3 or
    more counts only if the card was due on the day of the flashcard that it answers. A grade under
-   3 always counts.
+   3 always counts, so failing three copies in one sitting can take the ease from 2.5 to 1.3.
 3. **Which day is "the next batch" for?** Here it's today's due cards, less those that were already
    written today. Tomorrow's are written by tomorrow's run.
 4. **Can an mbox file be trusted to escape its "From " lines?** Here it is. If a program leaves one
    unescaped in a quotation, with a header below it, that can't be told from the next message, and
    is read as one. Likewise `>From ` there is taken for the learner's own "From ", and can end up in
    a note. Saving replies as .eml files avoids both.
+5. **Should a note need punctuation before it?** Here a space will do, so `4 easy` works, but
+   `5 minutes and I still forgot` is a 5. So is an undated line such as `5 Jan, Ann wrote:` above a
+   quotation with no `>` marks, if nothing was typed above it.
+6. **Should a note be just the grade's paragraph?** Here it's all the new text, so an unmarked
+   signature such as "Get Outlook for iOS" replaces the card's note.
+7. **Should a reply that was deleted, or left as a draft, count?** Here every message in the file
+   does, and Thunderbird keeps deleted ones there until the folder is compacted.
 
 ## Rules that must always hold
 1. My grade comes only from my reply's own new text. A digit in a quoted line, or below an
@@ -32,9 +39,10 @@ Reading a reply:
 - Punctuation or a line break after the grade starts a note, which may have digits.
 - New text ends at an "On … wrote:" line even if that's quoted, wrapped, oddly spaced or has more
   text after it, so a grade typed at the bottom of such a reply is reported. It also ends at a
-  copied From header, a rule of dashes or underscores, and a signature.
-- In other words and languages, such a line is one that has two of a date, an address and a final
-  colon, or that ends with a colon just above lines quoted with `>`.
+  copied From header, a rule of dashes or underscores, and a signature that begins with `--` or
+  "Sent from my".
+- In other words and languages, such a line is one that has a date and an `<address>`, or either
+  and a final colon, or that ends with a colon just above lines quoted with `>`.
 - A reply is reported if it has only HTML, has no Message-ID, is damaged, is automatic, or answers a
   flashcard for a later day than today. So is mail that answers no card in the deck.
 - A reported reply isn't remembered, so it's reported on each run until it's mended or removed.
@@ -62,6 +70,8 @@ Cards and files:
 - After a crash, a flashcard may be written a second time, with the same name and Message-ID.
 - A file is an mbox if it begins with a "From " line and its name doesn't end in .eml. Any other
   file is one message.
-- A message that has another joined to it, as after `cat *.eml`, is reported, and neither is applied.
-  The other is known by an unquoted Message-ID field that isn't among the first one's references.
+- A message that has another joined to it, as after `cat *.eml`, is reported, and neither is
+  applied. The other is known by an unquoted Message-ID field. If the first refers to that id, it's
+  taken for a quotation.
+- A file in a deck's folder can't be a link to a place outside it.
 - A mailbox file is read into memory whole, and is never changed.

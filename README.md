@@ -32,24 +32,27 @@ cards.csv is yours to edit. Your addresses are in settings.json, and your progre
 ## What's proved
 Reading a reply:
 - A grade comes from the first line of a reply's text that isn't blank or quoted with `>`, and never
-  from below an "On … wrote:" line, even a quoted or oddly spaced one. If that first line begins
-  with an ASCII digit, that's the grade. Reading "Grade:" and other scripts' digits is only tested.
+  from below an "On … wrote:" line, even one that's quoted, oddly spaced or has more text after it.
+  If that first line begins with an ASCII digit, that's the grade. Reading "Grade:" and other
+  scripts' digits is only tested.
 - A note is made only from what follows the grade, and from other lines that are neither quoted nor
   below such a line. Joining their words is only tested.
 - A digit from 0 to 5 alone on the first line, with no other new text, is always understood.
 - A file whose name ends in .eml is never split, and gives at most one review.
 - A message that isn't a flashcard or already applied becomes either a review or a reported problem,
-  never both. It's a review just if it could be read, its card is in the deck, and its flashcard's
-  day has come. The review has that reply's own grade, note and Message-ID.
+  never both. It's a review just if it could be read, its card is in the deck, its flashcard's day
+  has come, and no other message is joined to it. The review has that reply's own grade, note and
+  Message-ID.
 
-Those proofs don't cover splitting an mbox file, decoding the mail, or reading its Message-ID, date
-and card from its headers. Trimming a line is proved to keep a `>` that's indented with spaces or
-tabs, and is otherwise only tested.
+Those proofs don't cover splitting an mbox file, noticing joined messages, telling a flashcard from
+a reply, decoding the mail, or reading its Message-ID, date and card from its headers. Trimming a
+line is proved to keep a `>` that's indented with spaces or tabs, and is otherwise only tested.
 
 Scheduling:
 - The schedule that a run saves is the one that it loaded, with each new review applied once, to its
-  own card, by SM-2's formulas. A card that no new reply answers keeps its progress. Collecting the
-  reviews from the files, and putting them in date order, are only tested.
+  own card, by SM-2's formulas. A card that no new reply answers keeps its progress.
+- A run applies its reviews in the order of the days that they count from. Collecting them from the
+  files, and their order within a day, are only tested.
 - A card's ease is never under 1.3.
 - A new reply with a grade under 3 sets its card's repetitions to zero and its interval to one day,
   and only a later reply to that card changes them. A pass counts just if the card was due on the
@@ -59,18 +62,20 @@ Scheduling:
 - An interval counts from the reply's local date, but never from before its flashcard's day or after
   today. An undated reply counts from today. Finding the time zone and today's date is only tested.
 - The due day that's printed is the first day on which the card is due, and a run's batch has just
-  the due cards that weren't already written that day. The emails' contents, and the words around
-  the printed day, are only tested.
+  the due cards that weren't last written on that day. So going back to a day with `--today` writes
+  its cards again. The emails' contents, and the words around the printed day, are only tested.
 - Applying replies can't overflow or panic, for any schedule that passes the check on reading, and
   its numbers stay within that check's limits.
 
 Saving:
-- A run takes the folder's lock before it loads, and saves the schedule only after its flashcards
-  have been saved. Holding the lock, and what the disk then holds, are only tested.
+- `run` takes the folder's lock before it loads, and `init` before it saves. A run saves the
+  schedule only after its flashcards have been saved. Holding the lock, and what the disk then
+  holds, are only tested.
 
 ## What's only tested
 - That other good replies are accepted, which ones are too doubtful, and that problems are printed.
-- Other kinds of quotation: a wrapped "On … wrote:" line, other languages' and Outlook's.
+- Other kinds of quotation: a wrapped "On … wrote:" line, other wordings and languages, and
+  Outlook's.
 - Reading CSV and mbox files, writing the emails, and keeping the schedule between runs. One test
   plays a learner for 120 days against a separate model, and another reads 100,000 replies. An mbox
   file has to escape its "From " lines (open question 4 in NOTES.md).
