@@ -32,8 +32,8 @@ cards.csv is yours to edit. Your addresses are in settings.json, and your progre
 ## What's proved
 Reading a reply:
 - A grade comes from the first line of a reply's text that isn't blank or quoted with `>`, and never
-  from below an "On … wrote:" line, even one that's quoted, oddly spaced or has more text after it.
-  If that first line begins with an ASCII digit, that's the grade. Reading "Grade:" and other
+  from below an "On … wrote:" line, even one that's quoted, oddly spaced or has more text after
+  it. If that first line begins with an ASCII digit, that's the grade. Reading "Grade:" and other
   scripts' digits is only tested.
 - A note is made only from what follows the grade, and from other lines that are neither quoted nor
   below such a line. Joining their words is only tested.

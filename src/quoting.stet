@@ -117,6 +117,7 @@ fn is_divider(line: Str) -> Bool {
 fn starts_attribution(rest: [Str]) -> Bool {
   require not rest.is_empty()
   claim if is_on_wrote(rest[0]) { result }
+  claim if rest[0].size == 1 and rest[0][0].is_digit() { not result }
 
   has_when = has_date(rest[0])
   has_who = rest[0].contains("@")
@@ -164,6 +165,8 @@ fn ends_with_colon(line: Str) -> Bool { line.ends_with(":") or line.ends_with("ï
 
 // A year or a time of day, in the digits of any script that a grade may be in.
 fn has_date(line: Str) -> Bool {
+  claim if line.size == 1 { not result }
+
   var shape = ""
   for c in line.chars {
     shape.push_char(if unicode.is_digit(c) { '0' } else { c })
@@ -173,6 +176,8 @@ fn has_date(line: Str) -> Bool {
 }
 
 fn starts_copied_header(rest: [Str]) -> Bool {
+  claim if result { rest[0].size > 1 }
+
   [first, second, ..] = rest else return false
   field_label(first) is some(label)
     and from_labels.any(from => from == label)
@@ -181,6 +186,8 @@ fn starts_copied_header(rest: [Str]) -> Bool {
 
 // Gmail marks a label that was bold, as in "*From:*".
 fn field_label(line: Str) -> Str? {
+  claim if result is some(label) { label.size < line.size }
+
   (label, value) = unicode.split_prefix_where(line, c => c is not ':' | 'ï¼š')
   if value.is_empty() { return none }
   unicode.trim_where(label, c => c == '*' or c.is_space())
