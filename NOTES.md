@@ -1,26 +1,5 @@
 # Notes
 
-## Open questions
-1. **Does a grade under 3 lower the ease?** Descriptions of SM-2 differ. Here it does: the ease
-   formula is applied to every grade that counts.
-2. **Should a second pass of the same review count?** An unanswered card is written again each
-   morning, so five passes in one sitting could put a word away for months. Here a grade of 3 or
-   more counts only if the card was due on the day of the flashcard that it answers. A grade under
-   3 always counts, so failing three copies in one sitting can take the ease from 2.5 to 1.3.
-3. **Which day is "the next batch" for?** Here it's today's due cards, less those that were already
-   written today. Tomorrow's are written by tomorrow's run.
-4. **Can an mbox file be trusted to escape its "From " lines?** Here it is. If a program leaves one
-   unescaped in a quotation, with a header below it, that can't be told from the next message, and
-   is read as one. Likewise `>From ` there is taken for the learner's own "From ", and can end up in
-   a note. Saving replies as .eml files avoids both.
-5. **Should a note need punctuation before it?** Here a space will do, so `4 easy` works, but
-   `5 minutes and I still forgot` is a 5. So is an undated line such as `5 Jan, Ann wrote:` above a
-   quotation with no `>` marks, if nothing was typed above it.
-6. **Should a note be just the grade's paragraph?** Here it's all the new text, so an unmarked
-   signature such as "Get Outlook for iOS" replaces the card's note.
-7. **Should a reply that was deleted, or left as a draft, count?** Here every message in the file
-   does, and Thunderbird keeps deleted ones there until the folder is compacted.
-
 ## Rules that must always hold
 1. My grade comes only from my reply's own new text. A digit in a quoted line, or below an
    "On … wrote:" line, is never read as a grade.
@@ -36,7 +15,9 @@
 Reading a reply:
 - The grade begins the first line of new text, after an optional "Grade:". It may be a digit of any
   script. `4.5`, `3-4`, `3 or 4`, `4/5` and a second line that's only a grade are all reported.
-- Punctuation or a line break after the grade starts a note, which may have digits.
+- Punctuation or a line break after the grade starts a note, which may have digits. A space is
+  enough too, so `5 minutes and I still forgot` is a 5. So is an undated line such as
+  `5 Jan, Ann wrote:` above a quotation with no `>` marks, if nothing was typed above it.
 - New text ends at an "On … wrote:" line even if that's quoted, wrapped, oddly spaced or has more
   text after it, so a grade typed at the bottom of such a reply is reported. It also ends at a
   copied From header, a rule of dashes or underscores, and a signature that begins with `--` or
@@ -52,6 +33,9 @@ Reading a reply:
 
 Scheduling:
 - A new card is due at once, with an ease of 2.5. There's no daily limit on cards.
+- A grade under 3 lowers the ease, by SM-2's formula.
+- A second pass of the same review isn't counted. A grade of 3 or more counts only if the card was
+  due on the day of the flashcard that it answers. A grade under 3 always counts.
 - Intervals are 1 day, 6 days, and then the last interval times the ease from before the grade,
   rounded to the nearest day, with halves going up.
 - Replies in one run are applied in the order of the days that they count from, and then of their
@@ -59,6 +43,8 @@ Scheduling:
 - An interval counts from the reply's date in the local time zone, but never from before its
   flashcard's day or after today. An undated reply counts from today.
 - A card keeps its latest note until a counted reply has another.
+- A run's batch is today's due cards, less those that were already written today. An unanswered
+  card is written again each morning.
 
 Cards and files:
 - cards.csv needs the columns front and back. A blank side, an ASCII control character or a repeated
@@ -70,6 +56,9 @@ Cards and files:
 - After a crash, a flashcard may be written a second time, with the same name and Message-ID.
 - A file is an mbox if it begins with a "From " line and its name doesn't end in .eml. Any other
   file is one message.
+- An mbox file is trusted to escape its "From " lines. An unescaped one with a header below it
+  starts a new message, and `>From ` is taken for the learner's own "From ".
+- Every message in a file counts, even a draft or one that's marked as deleted.
 - A message that has another joined to it, as after `cat *.eml`, is reported, and neither is
   applied. The other is known by an unquoted Message-ID field. If the first refers to that id, it's
   taken for a quotation.

@@ -29,6 +29,14 @@ address, unless you give `init` another with `--from`.
 
 cards.csv is yours to edit. Your addresses are in settings.json, and your progress in schedule.json.
 
+## Limits
+- A space is enough between a grade and a note, so `5 minutes and I still forgot` is a 5.
+- Every message in a file counts, even a draft or one that's marked as deleted. Thunderbird keeps
+  deleted messages in a folder's file until you compact it, so do that first.
+- An mbox file has to escape its "From " lines. If your mail program doesn't, a message that's
+  copied into a reply can be read as a reply of its own, and its old grade applied. A quoted
+  `>From ` line can also end up in a note. Saving replies as .eml files avoids both.
+
 ## What's proved
 Reading a reply:
 - A grade comes from the first line of a reply's text that isn't blank or quoted with `>`, and never
@@ -77,8 +85,7 @@ Saving:
 - Other kinds of quotation: a wrapped "On … wrote:" line, other wordings and languages, and
   Outlook's.
 - Reading CSV and mbox files, writing the emails, and keeping the schedule between runs. One test
-  plays a learner for 120 days against a separate model, and another reads 100,000 replies. An mbox
-  file has to escape its "From " lines (open question 4 in NOTES.md).
+  plays a learner for 120 days against a separate model, and another reads 100,000 replies.
 - That a second `run` or `init` finishes the work after a crash, a power cut or a disk error, and
   that two at once take turns.
 
