@@ -20,6 +20,10 @@ fn flashcard_path(day: Str, card_id: Str) -> Text { "es/outbox/vocab-{day}-{card
 // Replies that are already in mailboxes depend on these ids, so they mustn't change.
 const perro = "f18d007182e1"
 const nino = "7699ba9a0e56"
+const gato = "fb59ca8f3f83"
+const nueve = "b7ce47e5afbe"
+const mesa = "7efcc3c153c5"
+const casa = "3f861463bf52"
 
 // A reply on the flashcard's own day, with an old grade quoted below it.
 fn reply(id: Str, card_id: Str, day: Int, text: Str) -> Text {
@@ -223,6 +227,47 @@ test "replies reschedule their cards, and a note comes back with its card" with 
       "card   due         interval  repetitions  ease  note",
       "perro  2027-01-14         6            2  2.60",
       "niño   2027-01-09         1            0  1.96  not nino",
+    ]
+  })
+}
+
+test "a signature doesn't replace a note, or join one" with scenarios {
+  with_deck(() => {
+    write_file(
+      "es/cards.csv",
+      "front,back\nperro,dog\ngato,cat\nnueve,nine\nmesa,table\ncasa,house\n",
+    )
+    write_file("wed", reply("a", perro, 6, "4, not pero"))
+    expect run_command("run es wed --today 2027-01-06").exit_code == 0
+
+    outlook = "________________________________\nFrom: Flashcards\nSent: Thursday\n\n2"
+    write_file(
+      "thu",
+      reply("b", perro, 7, "4\n\nGet Outlook for iOS\n{outlook}")
+        + reply("c", gato, 7, "3, like gateau\nthe French cake\n\nEnviado desde mi iPhone")
+        + reply("d", nueve, 7, "5\nnot nuevo\n  \nAnn Lee\n12 High St")
+        + reply("e", mesa, 7, "4, flat hill\n> Question: mesa\nAnn Lee")
+        + reply("f", casa, 7, "3\n\n4"),
+    )
+
+    result = run_command("run es thu --today 2027-01-07")
+    expect result.exit_code == 1 and result.stderr.contains("more than one grade")
+    expect result.stdout.lines() == [
+      "perro: grade 4, next due 2027-01-13",
+      "gato: grade 3, next due 2027-01-08",
+      "nueve: grade 5, next due 2027-01-08",
+      "mesa: grade 4, next due 2027-01-08",
+      "Replies: 4 new, 0 seen before, 1 not understood.",
+      "Wrote 1 flashcard for 2027-01-07.",
+    ]
+
+    expect run_command("list es").stdout.lines() == [
+      "card   due         interval  repetitions  ease  note",
+      "perro  2027-01-13         6            2  2.50  not pero",
+      "gato   2027-01-08         1            1  2.36  like gateau the French cake",
+      "nueve  2027-01-08         1            1  2.60  not nuevo",
+      "mesa   2027-01-08         1            1  2.50  flat hill",
+      "casa   new",
     ]
   })
 }
