@@ -19,7 +19,6 @@ const separators = ".,:;!-–—。，、：；！"
 // The grade has to begin the reply, since a digit further on may only be part of a sentence.
 pub fn read(text: Str) -> Answer {
   spec all_lines = quoting.trimmed_lines(text)
-  spec own = quoting.own_lines(text)
   claim if succeeds {
     any at, line in all_lines {
       quoting.is_first_new_text(all_lines, at)
@@ -28,11 +27,15 @@ pub fn read(text: Str) -> Answer {
     }
   }
 
-  // The note is made from what follows the grade and the other new lines, and from nothing else.
+  // The note is made from the rest of the grade's paragraph, and from nothing else.
   claim if succeeds {
-    own.size > 0
-      and split_grade(own[0]) is some((_, after_grade))
-      and result.note == to_note(after_grade, own[1..])
+    any start in 0..all_lines.size {
+      any end in 0..=all_lines.size {
+        quoting.is_first_paragraph(all_lines, start, end)
+          and split_grade(all_lines[start]) is some((_, after_grade))
+          and result.note == to_note(after_grade, all_lines[start + 1..end])
+      }
+    }
   }
 
   // A digit from 0 to 5 on the first line, with no other new text, is always understood.

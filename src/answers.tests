@@ -10,8 +10,19 @@ test "a grade from another language's keyboard" {
 }
 
 test "a grade with a note" {
-  separator = each(" ", " - ", ", ", ": ", " — ", "\n", "\n\n")
+  separator = each(" ", " - ", ", ", ": ", " — ", "\n")
   expect read("3{separator}mixed up with\npero") == Answer { grade: 3, note: "mixed up with pero" }
+}
+
+test "a note after a blank line is dropped" {
+  expect read("3\n\nmixed up with\npero") == Answer { grade: 3, note: "" }
+}
+
+test "nothing below a blank or quoted line reaches the note" (below: Text) {
+  (typed, note) = each(("4", ""), ("4, mine", "mine"), ("> 1\n\n4\nall\nmine", "all mine"))
+  gap = each("", "\r", "  ", "\t\u{a0}", "\u{200b}", ">", " > 5")
+  answer = read("{typed}\n{gap}\n{below}") catch Unclear.several_grades { return }
+  expect answer == Answer { grade: 4, note }
 }
 
 test "a note may have digits" {
@@ -113,7 +124,9 @@ fn expected_answer(lines: [Line]) -> Answer? {
   first = try own.first()
   if first is :words or own[1..].has(:grade) { return none }
 
-  later = own[1..].map(line => line.text)
+  below = lines[(try lines.find(first)) + 1..]
+  note_end = below.find_where(line => line is not :with_note | :words) else below.size
+  later = below[..note_end].map(line => line.text)
   if first is :grade { return Answer { grade: 4, note: later.join(" ") } }
   Answer { grade: 2, note: (["mine"] + later).join(" ") }
 }

@@ -24,6 +24,19 @@ pub spec fn is_first_new_text(lines: [Str], at: Int) -> Bool {
     and every above in lines[..at] { above.is_empty() or above.starts_with(">") }
 }
 
+// Whether `start..end` is the first new line and those directly below it, up to the first blank or
+// quoted line, or the end of the new text.
+pub spec fn is_first_paragraph(lines: [Str], start: Int, end: Int) -> Bool {
+  is_first_new_text(lines, start)
+    and start < end <= lines.size
+    and (every at in start..end { is_in_paragraph(lines, at) })
+    and not is_in_paragraph(lines, end)
+}
+
+spec fn is_in_paragraph(lines: [Str], at: Int) -> Bool {
+  is_new_text(lines, at) and not lines[at].is_empty() and not ends_own_text(lines[at..])
+}
+
 // The first line is one ASCII digit, and the rest is blank, quoted or part of an earlier message.
 pub spec fn is_lone_digit(lines: [Str]) -> Bool {
   lines.size > 0
