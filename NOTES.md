@@ -10,14 +10,18 @@
 5. A reply changes only the card that it answers.
 6. A reply that can't be understood is reported and changes nothing. No grade is guessed.
 7. A crash, or two runs at once, never loses my progress or a day's flashcards.
+8. Nothing below the first blank or quoted line after my grade ever reaches a card's note.
 
 ## Other rules
 Reading a reply:
 - The grade begins the first line of new text, after an optional "Grade:". It may be a digit of any
-  script. `4.5`, `3-4`, `3 or 4`, `4/5` and a second line that's only a grade are all reported.
+  script. `4.5`, `3-4`, `3 or 4` and `4/5` are all reported.
 - Punctuation or a line break after the grade starts a note, which may have digits. A space is
   enough too, so `5 minutes and I still forgot` is a 5. So is an undated line such as
   `5 Jan, Ann wrote:` above a quotation with no `>` marks, if nothing was typed above it.
+- A note is what follows the grade on its line, and the lines directly below, up to the first blank
+  or quoted line, or the end of the new text. A line of only spaces or invisible characters is
+  blank. Later new text is no part of the note, but a later line that's only a grade is reported.
 - New text ends at an "On … wrote:" line even if that's quoted, wrapped, oddly spaced or has more
   text after it, so a grade typed at the bottom of such a reply is reported. It also ends at a
   copied From header, a rule of dashes or underscores, and a signature that begins with `--` or

@@ -30,6 +30,8 @@ address, unless you give `init` another with `--from`.
 cards.csv is yours to edit. Your addresses are in settings.json, and your progress in schedule.json.
 
 ## Limits
+- A note ends at the first blank or quoted line after the grade, so a note after a blank line is
+  dropped. A signature with no blank line above it may join the note.
 - A space is enough between a grade and a note, so `5 minutes and I still forgot` is a 5.
 - Every message in a file counts, even a draft or one that's marked as deleted. Thunderbird keeps
   deleted messages in a folder's file until you compact it, so do that first.
@@ -43,8 +45,9 @@ Reading a reply:
   from below an "On … wrote:" line, even one that's quoted, oddly spaced or has more text after
   it. If that first line begins with an ASCII digit, that's the grade. Reading "Grade:" and other
   scripts' digits is only tested.
-- A note is made only from what follows the grade, and from other lines that are neither quoted nor
-  below such a line. Joining their words is only tested.
+- A note is made from just what follows the grade on its line, and the lines directly below, up to
+  the first blank or quoted line, or the end of the new text. Nothing further down reaches it.
+  Joining their words is only tested.
 - A digit from 0 to 5 alone on the first line, with no other new text, is always understood.
 - A file whose name ends in .eml is never split, and gives at most one review.
 - A message that isn't a flashcard or already applied becomes either a review or a reported problem,

@@ -43,11 +43,13 @@ pub fn read(text: Str) -> Answer {
     succeeds and result.grade == all_lines[0][0] - '0'
   }
 
-  lines = quoting.own_lines(text)
-  first = lines.first() else fail Unclear.no_own_text
+  own = quoting.own_text(text)
+  first = own.lines.first() else fail Unclear.no_own_text
   (grade, rest) = split_grade(first) else fail Unclear.no_grade
-  if lines[1..].any(is_grade) or gives_another_grade(rest) { fail Unclear.several_grades }
-  Answer { grade, note: to_note(rest, lines[1..]) }
+  if own.lines[1..].any(is_grade) or gives_another_grade(rest) { fail Unclear.several_grades }
+
+  // Later text may be a signature, which can't always be told from a note.
+  Answer { grade, note: to_note(rest, own.lines[1..own.paragraph_size]) }
 }
 
 fn to_note(after_grade: Str, later_lines: [Str]) -> Text {

@@ -10,7 +10,7 @@ const from_labels: List<Text> = [
   "From", "Von", "De", "Da", "Van", "Fra", "Från", "Od", "От", "差出人", "发件人", "보낸 사람",
 ]
 
-// The rule in the spec's words. `own_lines` leaves out more than this does.
+// The rule in the spec's words. `own_text` leaves out more than this does.
 pub spec fn is_new_text(lines: [Str], at: Int) -> Bool {
   0 <= at < lines.size
     and not lines[at].starts_with(">")
@@ -55,34 +55,56 @@ spec fn is_on_wrote(line: Str) -> Bool {
   }
 }
 
-// Returns the lines that the learner typed, trimmed, and without the blank ones.
-pub fn own_lines(text: Str) -> List<Str> {
+// The lines that the learner typed, trimmed, and without the blank ones. The first `paragraph_size`
+// of them have no blank or quoted line between them.
+pub data OwnText { lines: List<Str>, paragraph_size: Int }
+
+pub fn own_text(text: Str) -> OwnText {
   spec all_lines = trimmed_lines(text)
-  claim every line in result {
+  claim every line in result.lines {
     any at, candidate in all_lines { candidate == line and is_new_text(all_lines, at) }
   }
 
-  claim if result.first() is some(first) {
-    any at, candidate in all_lines { candidate == first and is_first_new_text(all_lines, at) }
+  claim if not result.lines.is_empty() {
+    1 <= result.paragraph_size <= result.lines.size and any start in 0..all_lines.size {
+      is_first_paragraph(all_lines, start, start + result.paragraph_size)
+        and result.lines[..result.paragraph_size] == all_lines[start..start + result.paragraph_size]
+    }
   }
 
-  claim if is_lone_digit(all_lines) { result == [all_lines[0]] }
+  claim if is_lone_digit(all_lines) { result.lines == [all_lines[0]] }
 
   lines = trimmed_lines(text)
   var own = List<Str>()
+  var start = 0, end = 0  // The first paragraph, as far as it has been read.
   for at, line in lines {
     invariant every above in lines[..at] { not is_on_wrote(above) }
     invariant if own.is_empty() {
-      every above in lines[..at] { above.is_empty() or above.starts_with(">") }
+      start == end and every above in lines[..at] { above.is_empty() or above.starts_with(">") }
+    }
+
+    invariant if not own.is_empty() {
+      is_first_new_text(lines, start)
+        and start < end <= at
+        and (every inside in start..end { is_in_paragraph(lines, inside) })
+        and (if end == at { own.size == end - start } else { not is_in_paragraph(lines, end) })
+        and lines[start..end].is_prefix_of(own)
     }
 
     invariant if is_lone_digit(lines) and at > 0 { own == [lines[0]] }
 
     if ends_own_text(lines[at..]) { break }
-    if not line.is_empty() and not line.starts_with(">") { own.push(line) }
+    if line.is_empty() or line.starts_with(">") { continue }
+    if own.is_empty() {
+      start = at
+      end = at
+    }
+
+    if at == end { end += 1 }
+    own.push(line)
   }
 
-  own
+  OwnText { lines: own, paragraph_size: end - start }
 }
 
 pub fn trimmed_lines(text: Str) -> List<Str> {

@@ -1,4 +1,4 @@
-fn own(text: Str) -> Text { own_lines(text).join("|") }
+fn own(text: Str) -> Text { own_text(text).lines.join("|") }
 
 test "the learner's lines are kept, without the blank ones" {
   expect own("\u{feff}\r\n  4 \r\n\r\nnearly forgot\u{a0}\r\n") == "4|nearly forgot"
