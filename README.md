@@ -15,7 +15,7 @@ That leaves one .eml file for each due card in spanish/outbox. Send them however
 
     for mail in spanish/outbox/*.eml; do sendmail -i -t < "$mail" && rm "$mail"; done
 
-Reply with the grade first, above the quoted message, and then a note if you like: `4`, or
+Reply with the grade first, above the quoted message, and put any note on the grade's line: `4`, or
 `2, mixed it up with pero`. The note comes back with the card. Save your replies as an mbox file or
 as .eml files, and then:
 

@@ -14,7 +14,7 @@ const gap_lines = 30
 
 const instructions = """
   Recall the answer, and scroll down to check it. Then reply with a grade as
-  the first thing in your message. A note may follow it.
+  the first thing in your message. Put any note on the grade's line.
 
     5 = perfect
     4 = right, after a pause

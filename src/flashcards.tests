@@ -31,6 +31,7 @@ test "a flashcard has its headers, both sides and the last note" {
 
   lines = message.text_strict().lines().filter(line => not line.is_empty()).map(line => "{line}")
   expect lines[0] == "Question: niño"
+  expect lines[2].ends_with("Put any note on the grade's line.")
   expect lines.last_items(2) == ["Answer: child", "Your note: not nino"]
   expect not lines.join(" ").first_bytes(250).contains("child")
 }
