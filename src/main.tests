@@ -25,13 +25,13 @@ const nueve = "b7ce47e5afbe"
 const mesa = "7efcc3c153c5"
 const casa = "3f861463bf52"
 
-// A reply on the flashcard's own day, with an old grade quoted below it.
-fn reply(id: Str, card_id: Str, day: Int, text: Str) -> Text {
+// A reply with an old grade quoted below it. By default it's sent on the flashcard's own day.
+fn reply(id: Str, card_id: Str, day: Int, text: Str, sent: Int? = none) -> Text {
   """
     From ann@example.org
     Message-ID: <{id}@example.org>
     In-Reply-To: <vocab-2027-01-{day.zero_pad(2)}-{card_id}@example.com>
-    Date: {day} Jan 2027 12:00 +0000
+    Date: {sent else day} Jan 2027 12:00 +0000
     Subject: Re: a card
 
     {text}
@@ -284,6 +284,55 @@ test "a late reply counts from its own day, and its card is next written as prin
       _ = run_command("run es --today 2027-01-{day}")
       expect (read_file(flashcard_path("2027-01-{day}", perro)) is not none) == (day >= 16)
     }
+  })
+}
+
+test "one lapse lowers the ease once, and the next lowers it again" with scenarios {
+  with_deck(() => {
+    known = `{"progress":{"repetitions":2,"interval_days":6,"ease":2.5},`
+      + `"reviewed":"2027-01-01","note":""}`
+    write_file("es/cards.csv", "front,back\nperro,dog\ngato,cat\n")
+    write_file(
+      "es/schedule.json",
+      `{"entries":{"perro":` + known + `,"gato":` + known + `},"last_written":{},"applied":[]}`,
+    )
+
+    write_file(
+      "in",
+      reply("a", perro, 7, "0", sent: 9)
+        + reply("b", perro, 8, "0", sent: 9)
+        + reply("c", perro, 9, "0, not pero")
+        + reply("d", gato, 7, "4", sent: 9)
+        + reply("e", gato, 8, "2", sent: 9)
+        + reply("f", gato, 9, "1"),
+    )
+
+    expect run_command("run es in --today 2027-01-09") == CommandResult {
+      stdout: "perro: grade 0, next due 2027-01-10\n".repeat(3)
+        + "gato: grade 4, next due 2027-01-24\n"
+        + "gato: grade 2, next due 2027-01-10\n"
+        + "gato: grade 1, next due 2027-01-10\n"
+        + "Replies: 6 new, 0 seen before, 0 not understood.\n"
+        + "Wrote 0 flashcards for 2027-01-09.\n",
+    }
+
+    expect run_command("list es").stdout.lines()[1..] == [
+      "perro  2027-01-10         1            0  1.70  not pero",
+      "gato   2027-01-10         1            0  2.18",
+    ]
+
+    write_file("later", reply("g", perro, 10, "2") + reply("h", gato, 9, "0", sent: 11))
+    expect run_command("run es in later --today 2027-01-11") == CommandResult {
+      stdout: "perro: grade 2, next due 2027-01-11\n"
+        + "gato: grade 0, next due 2027-01-12\n"
+        + "Replies: 2 new, 6 seen before, 0 not understood.\n"
+        + "Wrote 1 flashcard for 2027-01-11.\n",
+    }
+
+    expect run_command("list es").stdout.lines()[1..] == [
+      "perro  2027-01-11         1            0  1.38  not pero",
+      "gato   2027-01-12         1            0  2.18",
+    ]
   })
 }
 
