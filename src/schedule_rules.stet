@@ -29,7 +29,8 @@ pub spec fn is_due_on(card: Standing, day: Date) -> Bool {
   time.days_between(reviewed, day) >= card.interval_days
 }
 
-// SM-2, counted from the day of the reply. A pass counts only if it answers a card that was due.
+// SM-2, counted from the day of the reply. A pass counts only if it answers a card that was due. A
+// failure leaves the ease as it is if the card has no repetitions and wasn't due.
 spec fn graded(card: Standing, review: Review) -> Standing {
   grade = review.answer.grade
   if grade >= 3 and not is_due_on(card, review.asked) { return card }
@@ -43,9 +44,21 @@ spec fn graded(card: Standing, review: Review) -> Standing {
     } else {
       (card.interval_days * card.ease + 50) / 100
     },
-    ease: max(130, card.ease + 10 - (5 - grade) * (8 + (5 - grade) * 2)),
+    ease: if grade < 3 and card.repetitions == 0 and not is_due_on(card, review.asked) {
+      card.ease
+    } else {
+      max(130, card.ease + 10 - (5 - grade) * (8 + (5 - grade) * 2))
+    },
     reviewed: review.answered,
     note: if review.answer.note.is_empty() { card.note } else { review.answer.note.bytes },
+  }
+}
+
+// Whether every later reply to the same card answers a copy that had been written by the day of
+// this one, and counts from that day or after. That's so of replies that are sent in one sitting.
+pub spec fn has_only_copies_after(reviews: [Review], at: Int) -> Bool {
+  0 <= at < reviews.size and every later in reviews[at + 1..] {
+    later.front != reviews[at].front or later.asked <= reviews[at].answered <= later.answered
   }
 }
 

@@ -114,6 +114,15 @@ pub fn Schedule.apply_all(edit self, reviews: [Review]) -> List<Outcome> {
     }
   }
 
+  // Failing several copies of a card in one sitting lowers its ease once at most.
+  claim every at, outcome in result {
+    if outcome is :rescheduled(entry)
+        and reviews[at].answer.grade < 3
+        and has_only_copies_after(reviews, at) {
+      @entries.get(reviews[at].front)?.progress.ease == entry.progress.ease
+    }
+  }
+
   // What a card's last counted reply left is what's kept.
   claim every at, outcome in result {
     if outcome is :rescheduled(entry) {

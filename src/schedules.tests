@@ -70,6 +70,28 @@ test "a card can be reviewed on the calendar's last day" {
 
 type Few = Int where 0 <= it <= 9
 
+type Failure = Int where 0 <= it <= 2
+
+test "a sitting's failures cost what its first does, even over several runs" (
+  history: [(Grade, Few, Few)],
+  copies: [(Failure, Few)],
+) {
+  var schedule = Schedule.new()
+  for at, (grade, asked, delay) in history {
+    _ = schedule.apply(review("old{at}", grade, asked, asked + delay))
+  }
+
+  var eases = List<sm2.Ease>()
+  for at, (grade, age) in copies {
+    _ = schedule.apply(review("copy{at}", grade, 20 - age, 20))
+    schedule = json.decode_saved<Schedule>(json.encode(schedule))
+    entry = schedule.entries["perro"]
+    eases.push(entry.progress.ease)
+    expect entry.progress.ease == eases[0]
+    expect entry.progress.repetitions == 0 and entry.due() == day(21)
+  }
+}
+
 test "the same replies change nothing after a save" (steps: [(Few, Grade, Few, Few)]) {
   reviews = steps.map(((id, grade, asked, delay)) => review("{id}", grade, asked, asked + delay))
   once = after(reviews)
