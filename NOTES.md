@@ -11,6 +11,7 @@
 6. A reply that can't be understood is reported and changes nothing. No grade is guessed.
 7. A crash, or two runs at once, never loses my progress or a day's flashcards.
 8. Nothing below the first blank or quoted line after my grade ever reaches a card's note.
+9. Failing several copies of a card in one sitting lowers its ease once at most.
 
 ## Other rules
 Reading a reply:
@@ -37,7 +38,9 @@ Reading a reply:
 
 Scheduling:
 - A new card is due at once, with an ease of 2.5. There's no daily limit on cards.
-- A grade under 3 lowers the ease, by SM-2's formula.
+- A grade under 3 lowers the ease by SM-2's formula, unless the card's repetitions are already zero
+  and it wasn't due on the day of the flashcard that the reply answers. Such a reply still resets
+  the card, counts from its own day, may bring a note, and prints the same line.
 - A second pass of the same review isn't counted. A grade of 3 or more counts only if the card was
   due on the day of the flashcard that it answers. A grade under 3 always counts.
 - Intervals are 1 day, 6 days, and then the last interval times the ease from before the grade,

@@ -68,6 +68,10 @@ Scheduling:
 - A new reply with a grade under 3 sets its card's repetitions to zero and its interval to one day,
   and only a later reply to that card changes them. A pass counts just if the card was due on the
   day of the flashcard that it answers.
+- A grade under 3 lowers the ease as SM-2 does, unless the card's repetitions are already zero and
+  it wasn't due on the day of the flashcard that the reply answers.
+- Failing several copies of a card in one sitting lowers its ease once at most. A sitting here is
+  replies in one run that count from the same day. One that's spread over runs is only tested.
 - A reply whose Message-ID has been applied changes nothing, and applying the same replies twice
   leaves the schedule as applying them once does.
 - An interval counts from the reply's local date, but never from before its flashcard's day or after

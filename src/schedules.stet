@@ -143,6 +143,18 @@ pub fn Schedule.apply_all(edit self, reviews: [Review]) -> List<Outcome> {
       standing_of(@entries.get(front)) == standing_after(old self, reviews, at, front)
     }
 
+    invariant every earlier, outcome in outcomes {
+      if outcome is :rescheduled(entry)
+          and reviews[earlier].answer.grade < 3
+          and has_only_copies_after(reviews, earlier) {
+        @entries.get(reviews[earlier].front) is some(kept)
+          and kept.progress.ease == entry.progress.ease
+          and kept.progress.repetitions == 0
+          and kept.progress.interval_days == 1
+          and kept.reviewed >= reviews[earlier].answered
+      }
+    }
+
     outcomes.push(@apply(review))
   }
 
@@ -212,18 +224,21 @@ fn Schedule.apply(edit self, review: Review) -> Outcome {
   @applied.add(review.message_id)
 
   // An unanswered card is written every morning. Passing each copy mustn't count as a new review.
-  if sm2.is_pass(review.answer.grade) and not @is_due(review.front, review.asked) {
-    return :not_due
-  }
+  was_due = @is_due(review.front, review.asked)
+  if sm2.is_pass(review.answer.grade) and not was_due { return :not_due }
 
   prove @applied.size < 1 << 32
-  entry = reviewed_entry(@entries.get(review.front), review)
+  entry = reviewed_entry(@entries.get(review.front), review, was_due)
   @entries[review.front] = entry
   :rescheduled(entry)
 }
 
-inline fn reviewed_entry(before: Entry?, review: Review) -> Entry {
-  progress = before?.progress else Progress.new()
+inline fn reviewed_entry(before: Entry?, review: Review, was_due: Bool) -> Entry {
+  last = before?.progress else Progress.new()
+
+  // Failing another copy of a card that has just been failed is still the same lapse.
+  is_same_lapse = last.repetitions == 0 and not was_due
+  progress = if is_same_lapse { last.restarted() } else { last.after(review.answer.grade) }
   note = if review.answer.note.is_empty() { before?.note else "" } else { review.answer.note }
-  Entry { progress: progress.after(review.answer.grade), reviewed: review.answered, note }
+  Entry { progress, reviewed: review.answered, note }
 }

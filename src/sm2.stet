@@ -61,3 +61,8 @@ pub inline fn Progress.after(self, grade: Grade) -> Progress {
 
   Progress { repetitions: @repetitions + 1, interval_days, ease }
 }
+
+// Starts the card again, as a grade under 3 does, but leaves its ease as it is.
+pub inline fn Progress.restarted(self) -> Progress {
+  Progress { repetitions: 0, interval_days: 1, ease: @ease }
+}
