@@ -32,8 +32,9 @@ Reading a reply:
 - A reply is reported if it has only HTML, has no Message-ID, is damaged, is automatic, or answers a
   flashcard for a later day than today. So is mail that answers no card in the deck.
 - A reported reply isn't remembered, so it's reported on each run until it's mended or removed.
-- Flashcards in the mailbox are passed over in silence, even if a mail service has replaced their
-  Message-IDs. A reply's sender isn't checked.
+- Only flashcards are passed over in silence. One whose Message-ID a mail service has replaced is
+  known as automatic mail from "Flashcards" with a tag in its subject. A reply's sender isn't
+  checked.
 - A reply's card is found by In-Reply-To, then References, then the tag in the subject.
 
 Scheduling:

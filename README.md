@@ -50,14 +50,18 @@ Reading a reply:
   Joining their words is only tested.
 - A digit from 0 to 5 alone on the first line, with no other new text, is always understood.
 - A file whose name ends in .eml is never split, and gives at most one review.
+- A message is passed over as a flashcard just if it has a flashcard's Message-ID, or is automatic
+  and has a flashcard's sender name and subject. Any other automatic mail, such as an out-of-office
+  reply, is refused.
 - A message that isn't a flashcard or already applied becomes either a review or a reported problem,
   never both. It's a review just if it could be read, its card is in the deck, its flashcard's day
   has come, and no other message is joined to it. The review has that reply's own grade, note and
   Message-ID.
 
-Those proofs don't cover splitting an mbox file, noticing joined messages, telling a flashcard from
-a reply, decoding the mail, or reading its Message-ID, date and card from its headers. Trimming a
-line is proved to keep a `>` that's indented with spaces or tabs, and is otherwise only tested.
+Those proofs don't cover splitting an mbox file, noticing joined messages, decoding the mail, or
+reading from its headers its Message-ID, date and card, whether it's automatic, and whether its id,
+sender and subject are a flashcard's. Trimming a line is proved to keep a `>` that's indented with
+spaces or tabs, and is otherwise only tested.
 
 Scheduling:
 - The schedule that a run saves is the one that it loaded, with each new review applied once, to its

@@ -383,6 +383,21 @@ test "a reply that isn't understood is reported, and changes nothing" with scena
   })
 }
 
+test "an out-of-office reply is reported" with scenarios {
+  with_deck(() => {
+    write_file("es/cards.csv", "front,back\nperro,dog\n")
+    fields = "From: Ann <ann@example.org>\nAuto-Submitted: auto-replied\n"
+      + "Subject: Re: [vocab-2027-01-07-{perro}]"
+    write_file("in", reply("a", perro, 7, "2 weeks away").replace("Subject: Re: a card", fields))
+    expect run_command("run es in --today 2027-01-07") == CommandResult {
+      exit_code: 1,
+      stdout: "Replies: 0 new, 0 seen before, 1 not understood.\n"
+        + "Wrote 1 flashcard for 2027-01-07.\n",
+      stderr: "in:1: skipped \"Re: [vocab-2027-01-07-{perro}]\": it was sent by a program\n",
+    }
+  })
+}
+
 test "neither a card nor a note can send control characters to the terminal" with scenarios {
   with_deck(() => {
     deck = "front,back\n\u{9b}1m,bold\n"

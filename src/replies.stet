@@ -28,10 +28,15 @@ pub fn read(bytes: [u8]) -> Reply? {
       and reply.tag == answered_tag(parsed.0.headers)
   }
 
-  // What a person sent is passed over only if it has a flashcard's Message-ID.
-  claim if succeeds and result is none and not is_automatic(parsed.0.headers) {
-    message_id(parsed.0.headers) is some(tagged) and flashcards.is_own_id(tagged)
-  }
+  // Just a flashcard is passed over. It has a flashcard's Message-ID, or else is automatic and has
+  // a flashcard's heading.
+  spec has_own_id = message_id(parsed.0.headers) is some(tagged) and flashcards.is_own_id(tagged)
+  spec is_flashcard =
+    has_own_id or (is_automatic(parsed.0.headers) and flashcards.has_own_heading(parsed.0.headers))
+  claim (succeeds and result is none) == is_flashcard
+
+  // Any other automatic mail is reported, and so never gives a grade.
+  claim if is_automatic(parsed.0.headers) and not is_flashcard { fails }
 
   (message, problems) = mime.parse(bytes, mime.Limits {})
   headers = message.headers
