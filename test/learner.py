@@ -2,7 +2,8 @@
 """Plays a learner for 120 days against the built program.
 
 Python's own libraries read the flashcards and write the mailbox, and the schedule is compared with
-a plain SM-2 in exact fractions. Every reply quotes a different grade from its own.
+a plain SM-2 in exact fractions. Every reply quotes a different grade from its own. A flashcard may
+be left for a later day, and then answered along with its other copies.
 """
 import email
 import email.message
@@ -23,6 +24,8 @@ QUOTATIONS = [
     "{old}. jan. 2027 kl. 08:00 skrev Ann <ann@example.org>:\n{old}\n{card}",
     "-----Original Message-----\nFrom: Ann\n\n{old}\n{card}",
 ]
+GRADES = [0, 1, 2, 3, 3, 4, 4, 4, 5, 5, 5]
+SIGNATURES = ["", "\n\nGet Outlook for iOS", "\n  \nAnn Lee\n12 High St", "\n> Question\nAnn Lee"]
 rng = random.Random(1)
 
 
@@ -40,8 +43,13 @@ def vocab(*args, code=0):
 class Model:
     def __init__(self):
         self.repetitions, self.interval, self.ease, self.due = 0, 0, Fraction("2.5"), date.min
+        self.note, self.times_ease_was_spared = "", 0
 
-    def review(self, grade, day):
+    def review(self, grade, note, asked, day):
+        was_due = self.due <= asked
+        if grade >= 3 and not was_due:
+            return
+        keeps_ease = grade < 3 and self.repetitions == 0 and not was_due
         if grade < 3:
             self.repetitions, self.interval = 0, 1
         else:
@@ -49,8 +57,12 @@ class Model:
             self.interval = {0: 1, 1: 6}.get(self.repetitions, grown)
             self.repetitions += 1
         change = Fraction("0.1") - (5 - grade) * (Fraction("0.08") + (5 - grade) * Fraction("0.02"))
-        self.ease = max(self.ease + change, Fraction("1.3"))
+        if keeps_ease:
+            self.times_ease_was_spared += self.ease > Fraction("1.3")
+        else:
+            self.ease = max(self.ease + change, Fraction("1.3"))
         self.due = day + timedelta(self.interval)
+        self.note = note or self.note
 
 
 def take_flashcards():
@@ -81,32 +93,52 @@ def reply_to(flashcard, text, old_grade, day):
     return reply
 
 
+def check_list(models):
+    for word, row in zip(WORDS, vocab("list", "deck").stdout.splitlines()[1:], strict=True):
+        model = models[word]
+        numbers = f"{model.interval} {model.repetitions} {float(model.ease):.2f}"
+        expected = "new" if model.due == date.min else f"{model.due} {numbers} {model.note}"
+        assert row.removeprefix(word).split() == expected.split(), (row, expected)
+
+
 vocab("init", "deck", "--to", "ann@example.org")
 with open("deck/cards.csv", "a", encoding="utf-8") as cards:
     cards.writelines(f"{word},its meaning\n" for word in WORDS)
 
 models = {word: Model() for word in WORDS}
+unanswered = {word: [] for word in WORDS}
 saved = mailbox.mbox("replies.mbox")
 blank_replies = 0
 for day in (date(2027, 1, 7) + timedelta(n) for n in range(120)):
     done = vocab("run", "deck", "replies.mbox", "--today", str(day), code=min(blank_replies, 1))
     assert done.stderr.count("no new text") == blank_replies == len(done.stderr.splitlines())
+    check_list(models)
 
     flashcards = take_flashcards()
     assert set(flashcards) == {word for word in WORDS if models[word].due <= day}, day
     for word, flashcard in flashcards.items():
-        grade = rng.choice([0, 1, 2, 3, 3, 4, 4, 4, 5, 5, 5])
-        text = rng.choice([None, "", f"{grade}", f"{grade}", f"{grade} - casi\nFrom memory"])
+        assert flashcard.get_content().partition("Your note: ")[2].strip() == models[word].note
         saved.add(flashcard)
-        if text is not None:
-            saved.add(reply_to(flashcard, text, (grade + 3) % 6, day))
-        if text:
-            models[word].review(grade, day)
-        blank_replies += text == ""
+        unanswered[word].append((day, flashcard))
+        if rng.random() < 0.4:
+            continue
+        usual_grade = rng.choice(GRADES)
+        for asked, copy in unanswered[word]:
+            grade = usual_grade if rng.random() < 0.7 else rng.choice(GRADES)
+            text, note = rng.choice([
+                ("", ""),
+                (f"{grade}", ""),
+                (f"{grade}", ""),
+                (f"{grade} - casi\nFrom memory {day.day}", f"casi From memory {day.day}"),
+            ])
+            if text:
+                text += rng.choice(SIGNATURES)
+                models[word].review(grade, note, asked, day)
+            saved.add(reply_to(copy, text, (grade + 3) % 6, day))
+            blank_replies += text == ""
+        unanswered[word].clear()
     saved.flush()
 
 vocab("run", "deck", "replies.mbox", "--today", str(day), code=1)
-for word, row in zip(WORDS, vocab("list", "deck").stdout.splitlines()[1:], strict=True):
-    model = models[word]
-    expected = f"{model.due} {model.interval} {model.repetitions} {float(model.ease):.2f}"
-    assert row.removeprefix(word).split()[:4] == expected.split(), (row, expected)
+check_list(models)
+assert any(model.times_ease_was_spared for model in models.values()), "no lapse was repeated"
