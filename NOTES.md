@@ -1,5 +1,10 @@
 # Notes
 
+## Open question
+**Should replies from a device whose date is days slow be taken for one sitting?** Each counts from
+its flashcard's day, so they look like failures on separate days, and each lowers the ease. That
+breaks rule 9, but to spare them would let a learner with such a clock fail daily at no cost.
+
 ## Rules that must always hold
 1. My grade comes only from my reply's own new text. A digit in a quoted line, or below an
    "On … wrote:" line, is never read as a grade.

@@ -32,6 +32,8 @@ cards.csv is yours to edit. Your addresses are in settings.json, and your progre
 ## Limits
 - A note ends at the first blank or quoted line after the grade, so a note after a blank line is
   dropped. A signature with no blank line above it may join the note.
+- A sitting is known by its replies' dates. If your device's date is days slow, failing several
+  copies of a card looks like failing it on several days, and each can lower its ease.
 - A space is enough between a grade and a note, so `5 minutes and I still forgot` is a 5.
 - Every message in a file counts, even a draft or one that's marked as deleted. Thunderbird keeps
   deleted messages in a folder's file until you compact it, so do that first.
