@@ -228,6 +228,12 @@ fn Schedule.apply(edit self, review: Review) -> Outcome {
   if sm2.is_pass(review.answer.grade) and not was_due { return :not_due }
 
   prove @applied.size < 1 << 32
+
+  // Only a due card's interval grows, and that one fits between two dates.
+  prove if was_due and @entries.get(review.front)?.progress is some(last) {
+    last.interval_days * last.ease.units <= calendar_days * last.ease.units
+  }
+
   entry = reviewed_entry(@entries.get(review.front), review, was_due)
   @entries[review.front] = entry
   :rescheduled(entry)
