@@ -76,8 +76,9 @@ Scheduling:
   day of the flashcard that it answers.
 - A grade under 3 lowers the ease as SM-2 does, unless the card's repetitions are already zero and
   it wasn't due on the day of the flashcard that the reply answers.
-- Failing several copies of a card in one sitting lowers its ease once at most. A sitting here is
-  replies in one run that count from the same day. One that's spread over runs is only tested.
+- Failing several copies of a card in one sitting lowers its ease once at most. That's proved where
+  a run's replies to the card all count from the same day. A sitting that's spread over several runs
+  is only tested.
 - A reply whose Message-ID has been applied changes nothing, and applying the same replies twice
   leaves the schedule as applying them once does.
 - An interval counts from the reply's local date, but never from before its flashcard's day or after
@@ -95,8 +96,8 @@ Saving:
 
 ## What's only tested
 - That other good replies are accepted, which ones are too doubtful, and that problems are printed.
-- Other kinds of quotation: a wrapped "On … wrote:" line, other wordings and languages, and
-  Outlook's.
+- What else ends the new text: a wrapped "On … wrote:" line, other wordings and languages, Outlook's
+  quotations, and marked signatures.
 - Reading CSV and mbox files, writing the emails, and keeping the schedule between runs. One test
   plays a learner for 120 days against a separate model, and another reads 100,000 replies.
 - That a second `run` or `init` finishes the work after a crash, a power cut or a disk error, and
