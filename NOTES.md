@@ -1,10 +1,5 @@
 # Notes
 
-## Open question
-**Should replies from a device whose date is days slow be taken for one sitting?** Each counts from
-its flashcard's day, so they look like failures on separate days, and each lowers the ease. That
-breaks rule 9, but to spare them would let a learner with such a clock fail daily at no cost.
-
 ## Rules that must always hold
 1. My grade comes only from my reply's own new text. A digit in a quoted line, or below an
    "On … wrote:" line, is never read as a grade.
@@ -12,11 +7,16 @@ breaks rule 9, but to spare them would let a learner with such a clock fail dail
 3. A grade under 3 always sets the card's repetitions to zero and its interval to one day.
 4. A reply whose Message-ID has been applied changes nothing, so running the tool twice on the same
    file gives the same schedule.
-5. A reply changes only the card that it answers.
+5. A reply changes only the cards that it grades.
 6. A reply that can't be understood is reported and changes nothing. No grade is guessed.
 7. A crash, or two runs at once, never loses my progress or a day's flashcards.
 8. Nothing below the first blank or quoted line after my grade ever reaches a card's note.
-9. Failing several copies of a card in one sitting lowers its ease once at most.
+9. Failing several copies of a card in one sitting lowers its ease once at most. A sitting means
+   replies that count from one day.
+10. A number grades only the card that had that number on the sheet that I answered, even after I
+    edit my list or the limits, or a run crashes.
+11. No sheet exceeds the limits under which its cards were chosen.
+12. A reply to a sheet is applied once, in full, or not at all, and never from quoted text.
 
 ## Other rules
 Reading a reply:
@@ -37,13 +37,43 @@ Reading a reply:
 - A reply is reported if it has only HTML, has no Message-ID, is damaged, is automatic, or answers a
   flashcard for a later day than today. So is mail that answers no card in the deck.
 - A reported reply isn't remembered, so it's reported on each run until it's mended or removed.
-- Only flashcards are passed over in silence. One whose Message-ID a mail service has replaced is
-  known as automatic mail from "Flashcards" with a tag in its subject. A reply's sender isn't
-  checked.
-- A reply's card is found by In-Reply-To, then References, then the tag in the subject.
+- Only flashcards and sheets are passed over in silence. One whose Message-ID a mail service has
+  replaced is known as automatic mail from "Flashcards" with a tag in its subject. A reply's sender
+  isn't checked.
+- A reply's card or sheet is found by In-Reply-To, then References, then the tag in the subject.
+
+Reading a reply to a sheet, whether sheets are on or off:
+- A grade line is a line of new text that begins with a number and then a colon, or a full stop and
+  a space. The grade follows on that line. The number may be in any script, and the colon may be
+  full-width. A line that's only a number and a full stop is a grade line with no grade.
+- The text from there to the next grade line counts as a reply to that card's flashcard of the
+  sheet's day. Grades are applied and printed in the order typed. The totals count replies.
+- A grade for a card that has left the deck is printed as not counted, and the rest are applied. It
+  isn't counted later if the card comes back.
+- The whole reply is reported if its new text doesn't begin with a grade line, a number is repeated
+  or isn't on the sheet, a grade is missing or unclear, a note runs on to a line that begins with a
+  digit, or this deck didn't write the sheet.
+- It's also reported if its new text would end at lines that include a grade line, as it would at
+  `2:` just above a quotation, or at `2: 4, in 1984` just above a line that ends with a colon. A
+  date or a time, such as `5. jan. 2027` or `8:00`, doesn't count as a grade line there.
+
+Writing a sheet:
+- Sheets start off. `vocab sheets` takes `--cards` from 1 to 500 with `--new` from 0 to that, or
+  else `--off` alone. Anything else, even a repeated option, exits with 2 and changes nothing.
+- Due cards that have been graded come first, earliest due day first. Never-graded cards fill the
+  remaining room, up to the new limit. Ties go by the word list's order.
+- A card that was already written today, on a sheet or alone, isn't written again, and isn't counted
+  as waiting. Waiting cards are those that the limits left off.
+- A day gets one sheet at most, whatever changes later, and never an empty one.
+- A sheet's tag is like `vocab-2027-01-07-sheet-ID`, with the deck's id. If that id has been edited
+  so that it can't go in a tag, a run that would write a sheet stops before anything changes.
+- A sheet has instructions, the numbered fronts, a gap, and then each number with its front, back
+  and note. None of its lines is a grade line.
+- If a run stops after it has numbered a sheet, the next run that day writes that same sheet,
+  perhaps for a second time, even if the list or the limits have changed or sheets are now off.
 
 Scheduling:
-- A new card is due at once, with an ease of 2.5. There's no daily limit on cards.
+- A new card is due at once, with an ease of 2.5. With sheets off, there's no daily limit on cards.
 - A grade under 3 lowers the ease by SM-2's formula, unless the card's repetitions are already zero
   and it wasn't due on the day of the flashcard that the reply answers. Such a reply still resets
   the card, counts from its own day, may bring a note, and prints the same line.
@@ -54,10 +84,11 @@ Scheduling:
 - Replies in one run are applied in the order of the days that they count from, and then of their
   Date headers, with undated ones last.
 - An interval counts from the reply's date in the local time zone, but never from before its
-  flashcard's day or after today. An undated reply counts from today.
+  flashcard's day or after today. An undated reply counts from today. So a slow clock's replies each
+  count from their flashcard's day, and aren't one sitting.
 - A card keeps its latest note until a counted reply has another.
-- A run's batch is today's due cards, less those that were already written today. An unanswered
-  card is written again each morning.
+- With sheets off, a run's batch is today's due cards, less those that were already written today.
+  An unanswered card stays due.
 
 Cards and files:
 - cards.csv needs the columns front and back. A blank side, an ASCII control character or a repeated
@@ -66,7 +97,8 @@ Cards and files:
   starts a new card. A card that's removed and put back keeps its progress.
 - schedule.json counts as damaged if a card's repetitions or ease is over a million plus the number
   of replies applied, or its interval is over seven million times that. No run saves such numbers.
-- After a crash, a flashcard may be written a second time, with the same name and Message-ID.
+- After a crash, a flashcard may be written a second time, with the same name and Message-ID. If
+  sheets are turned on first, its card may be on that day's sheet too.
 - A file is an mbox if it begins with a "From " line and its name doesn't end in .eml. Any other
   file is one message.
 - An mbox file is trusted to escape its "From " lines. An unescaped one with a header below it
