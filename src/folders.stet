@@ -9,12 +9,14 @@ import smtp
 import ./decks { Deck }
 import ./flashcards { Addresses, Tag }
 import ./schedules { Schedule }
+import ./sheets { Limits }
 
 const deck_id_bytes = 8
 
 pub type Address = Text where smtp.Address.parse(it) is not none, "must be an email address"
 
-data Settings { deck_id: Text, to: Address, from: Address }
+// `sheets` is none while sheets are off.
+data Settings { deck_id: Text, to: Address, from: Address, sheets: Limits? = none }
 Settings is Json { is_saved = true }
 
 pub data Contents { addresses: Addresses, deck: Deck, schedule: Schedule }
@@ -30,6 +32,14 @@ pub fn create(folder: Path, to: Address, from: Address) {
 
   settings = Settings { deck_id: codec.hex(Random.bytes(deck_id_bytes)), to, from }
   io.save_new("{folder}/settings.json", json.pretty(json.encode(settings)) + "\n")
+}
+
+pub fn set_sheet_limits(folder: Path, limits: Limits?) {
+  claim before load_settings(_) { lock(folder) returned _ }
+
+  _lock = lock(folder)
+  settings = Settings { ..load_settings(folder), sheets: limits }
+  io.save("{folder}/settings.json", json.pretty(json.encode(settings)) + "\n")
 }
 
 // Hold this from `load` until the last save, so that two runs take turns.

@@ -11,6 +11,7 @@ import ./folders { Address }
 import ./inboxes { Calendar, Inbox }
 import ./reports
 import ./schedules { Schedule }
+import ./sheets { CardLimit, Limits, NewLimit }
 
 // Writes flashcards as emails, and schedules them from your graded replies.
 data Options { command: Command }
@@ -19,6 +20,7 @@ type Command =
   | init(folder: cli.File, Init)                           // start a deck in a folder
   | run(folder: cli.File, mailboxes: List<cli.File>, Run)  // apply replies, and write what's due
   | list(folder: cli.File)                                 // show each card's schedule
+  | sheets(folder: cli.File, Sheets)                       // get one numbered sheet a day, or stop
 
 data Init {
   to: Address,     // where flashcards go
@@ -29,9 +31,18 @@ data Run {
   today: Date?,  // act as if it were this day, written as 2027-01-31
 }
 
+data Sheets {
+  cards: CardLimit?,  // the most cards on a sheet
+  new: NewLimit?,     // how many of those may be new
+  off: Bool,          // go back to one email for each card
+}
+
 Options is cli.Cli { command as "COMMAND" }
 Init is cli.Cli { to as "--to ADDRESS", from as "--from ADDRESS" }
 Run is cli.Cli { today as "--today DATE" }
+Sheets is cli.Cli { cards as "--cards N", new as "--new N" }
+
+const sheets_usage: LogLine = "give --cards N with a --new of at most N, or else --off alone"
 
 const exit_not_understood: u8 = 1
 const exit_stopped: u8 = 2
@@ -58,6 +69,7 @@ claim never uses files except [
   folders.lock,
   folders.save_flashcards,
   folders.save_schedule,
+  folders.set_sheet_limits,
 ]
 
 fn init(folder: Path, options: Init) -> u8 {
@@ -158,6 +170,27 @@ fn list(folder: Path) -> u8 {
   0
 }
 
+fn set_sheets(folder: Path, options: Sheets) -> u8 {
+  // cli allows a repeated option, which this command has to refuse.
+  if ["--cards", "--new", "--off"].any(name => Env.args().count(arg => arg.starts_with(name)) > 1) {
+    return cli.report(cli.invalid("vocab", "an option was given twice"))
+  }
+
+  match (options.cards, options.new, options.off) {
+    (some(cards), some(new), false) if new <= cards => {
+      folders.set_sheet_limits(folder, Limits { cards, new })
+      Console.print("Sheets are on: {cards} in all, {new} new.")
+    }
+    (none, none, true) => {
+      folders.set_sheet_limits(folder, none)
+      Console.print("Sheets are off.")
+    }
+    else => return cli.report(cli.invalid("vocab", sheets_usage))
+  }
+
+  0
+}
+
 fn main() -> u8 {
   options = cli.read<Options>("vocab") catch e { return cli.report(e) }
   {
@@ -165,6 +198,7 @@ fn main() -> u8 {
       :init(folder, init_options) => init(folder.path(), init_options)
       :run(folder, mailboxes, run_options) => run(folder.path(), mailboxes, run_options)
       :list(folder) => list(folder.path())
+      :sheets(folder, sheet_options) => set_sheets(folder.path(), sheet_options)
     }
   } catch e {
     io.report(exit_stopped, "vocab: {e}")

@@ -158,7 +158,7 @@ test "a schedule that can't be read isn't taken for an empty one" with scenarios
 test "a folder with no deck is refused" with scenarios {
   with_deck(() => {
     remove_file("es/settings.json")
-    expect run_command(each("run es", "list es")) == CommandResult {
+    expect run_command(each("run es", "list es", "sheets es --off")) == CommandResult {
       exit_code: 2,
       stderr: "vocab: \"es\" has no deck, so start one with `vocab init`\n",
     }
@@ -494,4 +494,36 @@ test "whatever fails, a second init starts the deck" with scenarios {
       "fr/settings.json",
     ])
   })
+}
+
+test "sheets are turned on and off, and the other settings are kept" with scenarios {
+  with_deck(() => {
+    (most, new) = each((30, 10), (1, 0), (1, 1), (500, 500))
+    expect run_command("sheets es --cards {most} --new {new}")
+      == CommandResult { stdout: "Sheets are on: {most} in all, {new} new.\n" }
+    expect read_file("es/settings.json")?.contains("\"cards\": {most},") == true
+
+    expect run_command("sheets es --off") == CommandResult { stdout: "Sheets are off.\n" }
+    expect read_file("es/settings.json") == json.pretty(settings) + "\n"
+  })
+}
+
+test "any other use of sheets changes nothing" with scenarios {
+  with_deck(() => {
+    options = each(
+      "",
+      each("--cards 3", "--new 0", "--cards 3 --off", "--new 0 --off", "--cards 3 --new 1 --off"),
+      "--cards {each("0", "501", "-1", "2.5", "many", "99999999999999999999")} --new 0",
+      "--cards 3 --new {each("4", "-1", "1 --new 2", "1 extra")}",
+      "--off --off",
+    )
+
+    result = run_command("sheets es {options}")
+    expect result.exit_code == 2 and result.stdout == "" and result.stderr != ""
+    expect read_file("es/settings.json") == settings
+  })
+}
+
+test "whatever fails, the limits are saved whole or not at all" with scenarios {
+  with_deck(() => check_all_or_nothing("sheets es --cards 3 --new 1"))
 }
