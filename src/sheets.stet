@@ -1,6 +1,9 @@
 // A sheet is one day's cards, numbered, in a single email.
 
 import json { Json }
+import time { Date }
+import ./decks { Deck }
+import ./schedules { Schedule }
 
 pub type CardLimit = Int where 1 <= it <= 500
 pub type NewLimit = Int where 0 <= it <= 500
@@ -9,3 +12,64 @@ pub type NewLimit = Int where 0 <= it <= 500
 pub data Limits { cards: CardLimit, new: NewLimit } where new <= cards
 
 pub Limits is Json
+
+// Number 1 is the first front, and the last `new_count` had never been graded. `waiting` counts the
+// cards that the limits left off.
+pub data Sheet { fronts: List<Text>, new_count: Size, waiting: Size } where new_count <= fronts.size
+
+pub fn choose(deck: Deck, schedule: Schedule, limits: Limits, today: Date) -> Sheet {
+  claim is_within(result, limits, schedule)
+  claim every front in result.fronts { is_wanted(front, deck, schedule, today) }
+
+  // The graded cards come first, earliest due day first.
+  spec review_count = result.fronts.size - result.new_count
+  claim every at, front in result.fronts { schedule.entries.has(front) == (at < review_count) }
+  claim every at in 1..review_count {
+    due_day(schedule, result.fronts[at - 1], today) <= due_day(schedule, result.fronts[at], today)
+  }
+
+  // A card is left off only by a limit, and a new card never takes a graded one's place.
+  claim every _, card in deck.cards_by_id {
+    if schedule.needs_flashcard(card.front, today) and not result.fronts.has(card.front) {
+      if schedule.entries.has(card.front) {
+        review_count == limits.cards
+      } else {
+        result.fronts.size == limits.cards or result.new_count == limits.new
+      }
+    }
+  }
+
+  wanted = deck.cards_by_id.values()
+    .map(card => card.front)
+    .filter(front => schedule.needs_flashcard(front, today))
+
+  // The sort is stable, so ties stay in the word list's order.
+  graded = wanted
+    .filter(front => schedule.entries.has(front))
+    .sorted_by(front => due_day(schedule, front, today))
+  ungraded = wanted.filter(front => not schedule.entries.has(front))
+
+  reviews = graded.first_items(limits.cards)
+  new = ungraded.first_items(min(limits.new, limits.cards - reviews.size))
+  Sheet {
+    fronts: reviews + new,
+    new_count: new.size,
+    waiting: (graded.size - reviews.size) + (ungraded.size - new.size),
+  }
+}
+
+// The day on which a due card became due. A new one is due at once.
+fn due_day(schedule: Schedule, front: Str, today: Date) -> Date {
+  schedule.entries.get(front)?.due() else today
+}
+
+pub spec fn is_within(sheet: Sheet, limits: Limits, schedule: Schedule) -> Bool {
+  sheet.fronts.size <= limits.cards
+    and sheet.fronts.count(front => not schedule.entries.has(front)) <= limits.new
+}
+
+spec fn is_wanted(front: Text, deck: Deck, schedule: Schedule, today: Date) -> Bool {
+  schedule.is_due(front, today)
+    and schedule.last_written.get(front) != today
+    and any _, card in deck.cards_by_id { card.front == front }
+}
