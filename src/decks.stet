@@ -13,7 +13,7 @@ pub const empty_file = "front,back\n"
 // stands for the front in mail headers.
 pub data Card { id: Text, front: Text, back: Text }
 
-pub type Deck { pub readonly cards_by_id: Map<Text, Card> }
+pub type Deck { pub readonly id: Text, pub readonly cards_by_id: Map<Text, Card> }
   // A reply's tag leads to the card that it was written for.
   claim every id, card in @cards_by_id { card.id == id }
 
@@ -49,7 +49,12 @@ pub fn parse(deck_id: Str, text: Str) -> Deck {
     cards_by_id[card.id] = card
   }
 
-  Deck { cards_by_id }
+  Deck { id: deck_id, cards_by_id }
+}
+
+pub fn Deck.find(self, front: Str) -> read Card? {
+  card = try @cards_by_id.get(card_id(@id, front))
+  if card.front == front { card } else { none }
 }
 
 fn to_card(deck_id: Str, row: Row, line: Int) -> Card {
@@ -60,7 +65,11 @@ fn to_card(deck_id: Str, row: Row, line: Int) -> Card {
     fail BadLine { line, flaw: :control_character }
   }
 
-  Card { id: codec.hex(sha256.sha256("{deck_id}\n{front}")).first_bytes(id_digits), front, back }
+  Card { id: card_id(deck_id, front), front, back }
+}
+
+fn card_id(deck_id: Str, front: Str) -> Text {
+  codec.hex(sha256.sha256("{deck_id}\n{front}")).first_bytes(id_digits)
 }
 
 // An editor may respace a word or encode its accents another way, and it's still the same word.

@@ -60,7 +60,7 @@ test "a flashcard is told from other mail, whatever a mail service changes" {
 }
 
 test "a tag is found in a Message-ID or a subject" {
-  tag = Tag { card_id: "0123456789ab", day: thursday() }
+  tag = Tag { topic: each(Topic.card("0123456789ab"), Topic.sheet("my-deck")), day: thursday() }
   expect find_tag(each("{tag}@example.com", "Re: vocab-list [{tag}] (was: x)")) == tag
   expect find_tag("vocab-2020-02-02-ffff [{tag}]") == tag
   expect find_tag(each("", "vocab-", "vocab-2027-02-30-ab", "2027-01-07-ab")) is none
@@ -80,7 +80,7 @@ test "any card that a deck accepts can be mailed and recognized, and has no grad
     text = written(card, note)
     (message, _) = mime.parse(text, mime.Limits {})
     subject = message.headers.get_text("subject") else ""
-    expect find_tag(subject) == Tag { card_id: id, day: thursday() }
+    expect find_tag(subject) == Tag { topic: :card(id), day: thursday() }
 
     // A front such as "@:" makes the first line look like an attribution.
     expect answers.read(message.text_strict()) fails :no_grade | :no_own_text

@@ -129,7 +129,7 @@ fn Inbox.add_reply(edit self, bytes: [u8], deck: Deck, calendar: Calendar) {
 }
 
 spec fn fits(reply: Reply, deck: Deck, calendar: Calendar) -> Bool {
-  deck.cards_by_id.has(reply.tag.card_id) and reply.tag.day <= calendar.today
+  reply.tag.topic is :card(id) and deck.cards_by_id.has(id) and reply.tag.day <= calendar.today
 }
 
 // The review has the reply's own id, card and answer. It's counted from the reply's local date, or
@@ -137,7 +137,8 @@ spec fn fits(reply: Reply, deck: Deck, calendar: Calendar) -> Bool {
 spec fn is_review_of(review: Review, reply: Reply, deck: Deck, calendar: Calendar) -> Bool {
   review.message_id == reply.message_id
     and review.answer == reply.answer
-    and deck.cards_by_id.get(reply.tag.card_id)?.front == review.front
+    and reply.tag.topic is :card(id)
+    and deck.cards_by_id.get(id)?.front == review.front
     and review.asked == reply.tag.day
     and review.asked <= review.answered <= calendar.today
     and match reply.sent {
@@ -155,7 +156,8 @@ fn to_review(reply: Reply, deck: Deck, calendar: Calendar) -> Review {
   claim succeeds == fits(reply, deck, calendar)
   claim if succeeds { is_review_of(result, reply, deck, calendar) }
 
-  card = deck.cards_by_id.get(reply.tag.card_id) else fail Mismatch.unknown_card
+  :card(id) = reply.tag.topic else fail Mismatch.unknown_card
+  card = deck.cards_by_id.get(id) else fail Mismatch.unknown_card
   asked = reply.tag.day
   if asked > calendar.today { fail Mismatch.future_flashcard }
 

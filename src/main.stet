@@ -128,7 +128,8 @@ fn next_batch(
   // Only a card that's due is written, and not twice in a day.
   claim every (tag, _) in result {
     tag.day == today
-      and deck.cards_by_id.get(tag.card_id) is some(card)
+      and tag.topic is :card(id)
+      and deck.cards_by_id.get(id) is some(card)
       and before.is_due(card.front, today)
       and before.last_written.get(card.front) != today
   }
@@ -140,8 +141,9 @@ fn next_batch(
 
   // A card is marked as written only if it's in the batch.
   claim every front: Text {
-    schedule.last_written.get(front) == before.last_written.get(front)
-      or any (tag, _) in result { deck.cards_by_id.get(tag.card_id)?.front == front }
+    schedule.last_written.get(front) == before.last_written.get(front) or any (tag, _) in result {
+      tag.topic is :card(id) and deck.cards_by_id.get(id)?.front == front
+    }
   }
 
   var batch = List<(Tag, Text)>()
@@ -157,7 +159,7 @@ fn next_batch(
 
     if not schedule.needs_flashcard(card.front, today) { continue }
     message = flashcards.write(card, schedule.note(card.front), addresses, today, now)
-    batch.push((Tag { card_id, day: today }, message))
+    batch.push((Tag { topic: :card(card_id), day: today }, message))
     schedule.mark_written(card.front, today)
   }
 

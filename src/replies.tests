@@ -7,7 +7,10 @@ const fields = id_field + reply_field
 
 fn answer_of(message: Str) -> Answer? { read(message)?.answer }
 
-fn card_of(extra_fields: Str) -> Text? { read("{id_field}{extra_fields}\n4\n")?.tag.card_id }
+fn card_of(extra_fields: Str) -> Text? {
+  :card(id) = (try read("{id_field}{extra_fields}\n4\n")).tag.topic else return none
+  id
+}
 
 fn multipart(kind: Str, parts: [Str]) -> Text {
   body = parts.map(part => "--b\n{part}\n").join("")
@@ -18,7 +21,7 @@ test "a plain reply is read" {
   thursday = time.Date.of(2027, 1, 7) else panic("that's a date")
   expect read("{fields}Date: Thu, 7 Jan 2027 10:00:00 +0100\n\n4 easy\n\n> 2\n") == Reply {
     message_id: "r1@example.org",
-    tag: Tag { card_id: "aaaa", day: thursday },
+    tag: Tag { topic: :card("aaaa"), day: thursday },
     sent: thursday.start_of_day() + 9h,
     answer: Answer { grade: 4, note: "easy" },
   }

@@ -1,9 +1,18 @@
 // A sheet is one day's cards, numbered, in a single email.
 
+import error
 import json { Json }
 import time { Date }
+import unicode
 import ./decks { Deck }
+import ./flashcards { Addresses, Tag }
 import ./schedules { Schedule }
+
+const instructions = """
+  Recall the answers, and scroll down to check them. Then reply with a line for
+  each card, above anything else: its number, a colon, a grade and any note,
+  as in "3: 2, not pero". A card that you skip stays due.
+  """
 
 pub type CardLimit = Int where 1 <= it <= 500
 pub type NewLimit = Int where 0 <= it <= 500
@@ -72,4 +81,36 @@ spec fn is_wanted(front: Text, deck: Deck, schedule: Schedule, today: Date) -> B
   schedule.is_due(front, today)
     and schedule.last_written.get(front) != today
     and any _, card in deck.cards_by_id { card.front == front }
+}
+
+// Each number is in parentheses, so that no line can pass for a grade line even if a mail program
+// copies it into a reply with no quotation marks.
+pub fn Sheet.write(
+  self,
+  deck: Deck,
+  schedule: Schedule,
+  addresses: Addresses,
+  day: Date,
+  now: Moment,
+) -> (Tag, Text) {
+  claim if succeeds { result.0.day == day and result.0.topic == :sheet(deck.id) }
+
+  tag = Tag { topic: :sheet(deck.id), day }
+  if not tag.is_usable() {
+    fail error.other("the deck_id in settings.json can't name a sheet")
+  }
+
+  var questions = "", answers = ""
+  for at, front in @fronts {
+    // A sheet that's finished after a crash keeps its cards, whatever has happened to the list.
+    back = deck.find(front)?.back else "(it has left the deck)"
+    note = unicode.words(schedule.note(front)).join(" ")
+    note_text = if note.is_empty() { "" } else { "  [Your note: {note}]" }
+    questions.add("({at + 1}) {front}\n")
+    answers.add("({at + 1}) {front} = {back}{note_text}\n")
+  }
+
+  gap = "\n".repeat(flashcards.gap_lines)
+  body = "{instructions}\n\n{flashcards.grade_scale}\n\n{questions}{gap}{answers}"
+  (tag, flashcards.compose(tag, "Your sheet", body, addresses, now))
 }

@@ -1,3 +1,7 @@
+import smtp
+import extra/mime
+import ./replies
+
 fn january(day: Int) -> Date { Date.of(2027, 1, day) else panic("that's a date") }
 
 type Day = Int where 7 <= it <= 11
@@ -57,4 +61,55 @@ test "the cards are those that are picked one at a time" (cards: [State], more: 
   }
 
   expect chosen(cards, limits) == expected
+}
+
+fn written(fronts: [Text], deck: Deck, schedule: Schedule = Schedule.new()) -> Text {
+  address = smtp.Address.parse("ann@example.org") else panic("that's an address")
+  addresses = Addresses { sender: address, learner: address }
+  sheet = Sheet { fronts, new_count: 0, waiting: 0 }
+  sheet.write(deck, schedule, addresses, january(10), january(10).start_of_day()).1
+}
+
+fn with_note(front: Str, note: Str) -> Schedule {
+  entry = `{"progress":{"repetitions":1,"interval_days":1,"ease":2.5},"reviewed":"2027-01-01",`
+    + "\"note\":{json.quote(note)}}"
+  saved = "\{\"entries\":\{{json.quote(front)}:{entry}},\"last_written\":\{},\"applied\":[]}"
+  json.decode_saved<Schedule>(saved) catch _ { panic("that's a schedule") }
+}
+
+test "a sheet has its tag, instructions, the fronts, a gap and the answers" {
+  deck = decks.parse("test", "front,back\nperro,dog\nniño,child\n")
+  text = written(["niño", "gone", "perro"], deck, with_note("niño", "not\nnino"))
+  (message, problems) = mime.parse(text, mime.Limits {})
+  expect text.is_ascii() and problems.is_empty()
+  expect message.headers.get_text("subject") == "Your sheet [vocab-2027-01-10-sheet-test]"
+  expect message.headers.get_text("message-id") == "<vocab-2027-01-10-sheet-test@example.org>"
+
+  body = message.text_strict().lines().join("\n")
+  expect body.starts_with("Recall the answers")
+  expect body.ends_with(
+    "  0 = no idea\n\n(1) niño\n(2) gone\n(3) perro\n"
+      + "\n".repeat(30)
+      + "(1) niño = child  [Your note: not nino]\n"
+      + "(2) gone = (it has left the deck)\n"
+      + "(3) perro = dog"
+  )
+}
+
+test "a sheet is passed over, even if a mail service changes its id or its heading" {
+  text = written([front_at(0)], deck_of(1))
+  changed = each("<vocab-", "Auto-Submitted", "Flashcards")
+  expect replies.read(text.replace(changed, "X{changed}")) is none
+}
+
+test "a deck id that was edited is either refused or found again" (id: Text) {
+  deck_id = each(id, "my-deck", "my deck", "vocab-es", "a]", "", "a".repeat(each(37, 38)))
+  text = written(["perro"], decks.parse(deck_id, decks.empty_file)) catch _ {
+    expect deck_id != "my-deck" and deck_id != "a".repeat(37)
+    return
+  }
+
+  subject = mime.Headers.parse(text).get_text("subject") else ""
+  expect flashcards.find_tag(subject) == Tag { topic: :sheet(deck_id), day: january(10) }
+  expect replies.read(text) is none
 }
