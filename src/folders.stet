@@ -1,4 +1,4 @@
-// The folder that holds one deck: its settings, cards, schedule and outbox.
+// The folder that holds one deck: its settings, cards, schedule, sheets and outbox.
 
 import codec
 import error
@@ -9,7 +9,7 @@ import smtp
 import ./decks { Deck }
 import ./flashcards { Addresses, Tag }
 import ./schedules { Schedule }
-import ./sheets { Limits }
+import ./sheets { History, Limits }
 
 const deck_id_bytes = 8
 
@@ -19,7 +19,13 @@ pub type Address = Text where smtp.Address.parse(it) is not none, "must be an em
 data Settings { deck_id: Text, to: Address, from: Address, sheets: Limits? = none }
 Settings is Json { is_saved = true }
 
-pub data Contents { addresses: Addresses, deck: Deck, schedule: Schedule }
+pub data Contents {
+  addresses: Addresses,
+  sheet_limits: Limits?,
+  deck: Deck,
+  schedule: Schedule,
+  history: History,
+}
 
 // Keeps any cards that are there. The settings come last, since they mark the work as finished.
 pub fn create(folder: Path, to: Address, from: Address) {
@@ -49,8 +55,10 @@ pub fn load(folder: Path) -> Contents {
   settings = load_settings(folder)
   Contents {
     addresses: Addresses { sender: to_smtp(settings.from), learner: to_smtp(settings.to) },
+    sheet_limits: settings.sheets,
     deck: load_deck("{folder}/cards.csv", settings.deck_id),
     schedule: load_schedule("{folder}/schedule.json"),
+    history: load_history("{folder}/sheets.json"),
   }
 }
 
@@ -75,6 +83,15 @@ fn load_deck(path: Path, deck_id: Str) -> Deck {
 fn load_schedule(path: Path) -> Schedule {
   saved = io.read(path) catch io.Error { reason: :missing, .. } { return Schedule.new() }
   json.decode_saved<Schedule>(saved) catch e { fail error.other("{path}: {e}") }
+}
+
+fn load_history(path: Path) -> History {
+  saved = io.read(path) catch io.Error { reason: :missing, .. } { return History.new() }
+  json.decode_saved<History>(saved) catch e { fail error.other("{path}: {e}") }
+}
+
+pub fn save_history(folder: Path, history: History) {
+  io.save("{folder}/sheets.json", json.pretty(json.encode(history)) + "\n")
 }
 
 pub fn save_schedule(folder: Path, schedule: Schedule) {

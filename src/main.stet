@@ -7,11 +7,11 @@ import time { Date }
 import zone
 import ./decks { Deck }
 import ./flashcards { Addresses, Tag }
-import ./folders { Address }
+import ./folders { Address, Contents }
 import ./inboxes { Calendar, Inbox }
 import ./reports
 import ./schedules { Schedule }
-import ./sheets { CardLimit, Limits, NewLimit }
+import ./sheets { CardLimit, History, Limits, NewLimit, Sheet }
 
 // Writes flashcards as emails, and schedules them from your graded replies.
 data Options { command: Command }
@@ -58,16 +58,31 @@ claim before folders.save_schedule(folder, saved) {
 
 // A schedule says which flashcards were written, so they're saved before it is.
 claim before folders.save_schedule(folder, _) {
-  last next_batch returned batch and folders.save_flashcards(folder, batch) returned _
+  last folders.load returned loaded
+    and if loaded.sheet_limits is none {
+      last next_batch returned batch and folders.save_flashcards(folder, batch) returned _
+    } else {
+      not next_batch called
+    }
+}
+
+// No sheet's numbers are ever changed or lost.
+claim before folders.save_history(folder, saved) {
+  last folders.load(loaded_from) returned loaded
+    and identical(loaded_from, folder)
+    and sheets.keeps_sheets(loaded.history, saved)
 }
 
 claim never uses Schedule.mark_written except [next_batch]
+claim never uses Schedule.mark_sheet_written except [write_sheet]
+claim never uses Sheet.write except [write_sheet]
 
 claim never uses files except [
   files.read,
   folders.create,
   folders.lock,
   folders.save_flashcards,
+  folders.save_history,
   folders.save_schedule,
   folders.set_sheet_limits,
 ]
@@ -83,22 +98,32 @@ fn run(folder: Path, mailboxes: [cli.File], options: Run) -> u8 {
   claim if succeeds { folders.save_schedule returned _ }
 
   _lock = folders.lock(folder)
-  contents = folders.load(folder)
+  var contents = folders.load(folder), inbox = Inbox.new()
   now = Clock.now()
   calendar = local_calendar(now, options.today)
-  var schedule = contents.schedule, inbox = Inbox.new()
   for mailbox in mailboxes {
-    inbox.add_mailbox(mailbox.text(), io.read(mailbox.path()), contents.deck, schedule, calendar)
+    file = io.read(mailbox.path())
+    inbox.add_mailbox(mailbox.text(), file, contents.deck, contents.schedule, calendar)
   }
 
   reviews = inbox.reviews()
-  outcomes = schedule.apply_all(reviews)
-  batch = next_batch(contents.deck, contents.addresses, edit schedule, calendar.today, now)
+  outcomes = contents.schedule.apply_all(reviews)
 
-  // The schedule says that the batch was written, so it's saved last. After a crash in between, the
-  // next run writes the same files again.
-  folders.save_flashcards(folder, batch)
-  folders.save_schedule(folder, schedule)
+  today = calendar.today
+  var written = List<Text>()
+  if write_sheet(folder, edit contents, today, now) is some(sheet) {
+    written.push(reports.sheet_line(sheet, today))
+  }
+
+  if contents.sheet_limits is none {
+    batch = next_batch(contents.deck, contents.addresses, edit contents.schedule, today, now)
+    folders.save_flashcards(folder, batch)
+    written.push("Wrote {batch.size.with_noun("flashcard", "flashcards")} for {today}.")
+  }
+
+  // The schedule says what was written, so it's saved last. After a crash in between, the next run
+  // writes the same files again.
+  folders.save_schedule(folder, contents.schedule)
 
   for problem in inbox.problems { io.print_error(reports.problem_line(problem)) }
   for at, review in reviews {
@@ -106,13 +131,39 @@ fn run(folder: Path, mailboxes: [cli.File], options: Run) -> u8 {
   }
 
   if not mailboxes.is_empty() { Console.print(reports.reply_totals(inbox, outcomes)) }
-  Console.print("Wrote {batch.size.with_noun("flashcard", "flashcards")} for {calendar.today}.")
+  Console.print(if written.is_empty() { "Wrote no sheet for {today}." } else { written.join("\n") })
   if inbox.problems.is_empty() { 0 } else { exit_not_understood }
 }
 
 fn local_calendar(now: Moment, today: Date?) -> Calendar {
   local = zone.local(system.time_zone())
   Calendar { zone: local, today: today else local.to_local(now).date }
+}
+
+// Even with sheets off, this finishes a sheet that an earlier run numbered today.
+fn write_sheet(folder: Path, edit contents: Contents, today: Date, now: Moment) -> Sheet? {
+  spec before = (old contents).schedule
+  claim identical(contents.schedule.entries, before.entries)
+  claim identical(contents.schedule.applied, before.applied)
+  claim if before.sheet_days.has(today) { folders.save_flashcards never called }
+
+  // A sheet reaches the outbox only once its own numbers have been saved.
+  claim before folders.save_flashcards(_, messages) {
+    last Sheet.write(numbered, _, _, _, day, _) returned message
+      and messages == [message]
+      and last folders.save_history(_, saved) returned _
+      and saved.by_day.get(day) == numbered
+  }
+
+  claim before Schedule.mark_sheet_written(_, _, _) { folders.save_flashcards returned _ }
+
+  limits = contents.sheet_limits
+  sheet = try contents.history.next_sheet(contents.deck, contents.schedule, limits, today)
+  mail = sheet.write(contents.deck, contents.schedule, contents.addresses, today, now)
+  folders.save_history(folder, contents.history)
+  folders.save_flashcards(folder, [mail])
+  contents.schedule.mark_sheet_written(sheet.fronts, today)
+  sheet
 }
 
 fn next_batch(

@@ -1,5 +1,6 @@
 // These tests run the real main on a simulated machine.
 import json
+import extra/mime
 import server/scenarios {
   CommandResult, check_all_or_nothing, check_concurrent, read_file, remove_file, run_command,
   write_file,
@@ -138,7 +139,7 @@ test "a due card is written once a day" with scenarios {
 
 test "a damaged file stops the run, and is left as it is" with scenarios {
   with_deck(() => {
-    path = each("es/settings.json", "es/cards.csv", "es/schedule.json")
+    path = each("es/settings.json", "es/cards.csv", "es/schedule.json", "es/sheets.json")
     write_file(path, "\{}")
     result = run_command("run es")
     expect result.exit_code == 2 and result.stdout == "" and result.stderr.contains(path)
@@ -526,4 +527,107 @@ test "any other use of sheets changes nothing" with scenarios {
 
 test "whatever fails, the limits are saved whole or not at all" with scenarios {
   with_deck(() => check_all_or_nothing("sheets es --cards 3 --new 1"))
+}
+
+fn sheet_path(day: Int) -> Text { flashcard_path("2027-01-{day.zero_pad(2)}", "sheet-test") }
+
+// The numbered fronts of a day's sheet.
+fn questions(day: Int) -> List<Text> {
+  (message, _) = mime.parse(read_file(sheet_path(day)) else return [], mime.Limits {})
+  message.text_lossy()
+    .lines()
+    .filter(line => line.starts_with("(") and not line.contains("="))
+    .map(line => "{line}")
+}
+
+fn with_sheets(limits: Str, scene: fn()) {
+  with_deck(() => {
+    write_file("es/cards.csv", "{cards}gato,cat\n")
+    expect run_command("sheets es {limits}").exit_code == 0
+    scene()
+  })
+}
+
+test "a day gets one sheet, whatever changes later" with scenarios {
+  with_sheets("--cards 2 --new 2", () => {
+    expect run_command("run es --today 2027-01-07")
+      == CommandResult { stdout: "Wrote a sheet for 2027-01-07: 0 to review, 2 new, 1 waiting.\n" }
+    expect questions(7) == ["(1) perro", "(2) niño"]
+    expect read_file(flashcard_path("2027-01-07", perro)) is none
+
+    remove_file(sheet_path(7))
+    write_file("es/cards.csv", "front,back\nmesa,table\n")
+    _ = run_command(each("sheets es --cards 9 --new 9", "run es --today 2027-01-08"))
+    expect run_command("run es --today 2027-01-07")
+      == CommandResult { stdout: "Wrote no sheet for 2027-01-07.\n" }
+    expect read_file(sheet_path(7)) is none
+  })
+}
+
+test "an empty sheet isn't written, and doesn't use up the day" with scenarios {
+  with_sheets("--cards 2 --new 0", () => {
+    expect run_command("run es --today 2027-01-07").stdout == "Wrote no sheet for 2027-01-07.\n"
+    expect read_file(sheet_path(7)) is none
+
+    write_file("in", reply("a", gato, 6, "4"))
+    expect run_command("run es in --today 2027-01-07").stdout.lines()[2]
+      == "Wrote a sheet for 2027-01-07: 1 to review, 0 new, 2 waiting."
+    expect questions(7) == ["(1) gato"]
+  })
+}
+
+test "a card is written once a day, on a sheet or alone" with scenarios {
+  with_sheets("--cards 1 --new 1", () => {
+    _ = run_command("run es --today 2027-01-07")
+    _ = run_command("sheets es --off")
+    expect run_command("run es --today 2027-01-07").stdout == "Wrote 2 flashcards for 2027-01-07.\n"
+    expect read_file(flashcard_path("2027-01-07", perro)) is none
+
+    expect run_command("run es --today 2027-01-08").stdout == "Wrote 3 flashcards for 2027-01-08.\n"
+    write_file("es/cards.csv", "{cards}mesa,table\n")
+    _ = run_command("sheets es --cards 9 --new 9")
+    expect run_command("run es --today 2027-01-08").stdout
+      == "Wrote a sheet for 2027-01-08: 0 to review, 1 new, 0 waiting.\n"
+    expect questions(8) == ["(1) mesa"]
+  })
+}
+
+test "a sheet that was numbered is finished as it was, whatever has changed" with scenarios {
+  with_sheets("--cards 2 --new 2", () => {
+    write_file("es/outbox", "")
+    expect run_command("run es --today 2027-01-07").exit_code == 2
+    remove_file("es/outbox")
+
+    write_file("es/cards.csv", "front,back\ngato,cat\nperro,dog\n")
+    (options, rest) =
+      each(("--cards 1 --new 0", ""), ("--off", "Wrote 1 flashcard for 2027-01-07.\n"))
+    _ = run_command("sheets es {options}")
+    expect run_command("run es --today 2027-01-07").stdout
+      == "Wrote a sheet for 2027-01-07: 0 to review, 2 new, 1 waiting.\n{rest}"
+    expect questions(7) == ["(1) perro", "(2) niño"]
+  })
+}
+
+test "a deck id that can't name a sheet stops the run before anything changes" with scenarios {
+  with_deck(() => {
+    write_file("es/settings.json", settings.replace("test", "my deck"))
+    _ = run_command("sheets es --cards 2 --new 2")
+    result = run_command("run es")
+    expect result.exit_code == 2 and result.stderr.contains("deck_id")
+    expect read_file("es/sheets.json") is none and read_file("es/schedule.json") is none
+  })
+}
+
+test "whatever fails, a second run finishes the day's sheet" with scenarios {
+  with_sheets("--cards 2 --new 2", () => {
+    write_file("in", reply("a", gato, 6, "2"))
+    check_all_or_nothing("run es in --today 2027-01-07", reads: ["list es"])
+  })
+}
+
+test "a run with sheets on takes turns with another, and with a change of limits" with scenarios {
+  with_sheets("--cards 2 --new 2", () => {
+    other = each("run es --today 2027-01-07", "sheets es --cards 1 --new 1", "sheets es --off")
+    check_concurrent("run es --today 2027-01-07", other, reads: ["run es --today 2027-01-08"])
+  })
 }

@@ -6,6 +6,7 @@ import unicode
 import ./decks { Card, Deck }
 import ./inboxes { Inbox, Problem }
 import ./schedules { Entry, Outcome, Review, Schedule }
+import ./sheets { Sheet }
 
 pub fn problem_line(problem: Problem) -> Text {
   printf.replace_control_chars(
@@ -28,6 +29,11 @@ pub fn reply_totals(inbox: Inbox, outcomes: [Outcome]) -> Text {
   repeats = outcomes.count(outcome => outcome is :already_applied)
   "Replies: {outcomes.size - repeats} new, {inbox.seen_before + repeats} seen before, "
     + "{inbox.problems.size} not understood."
+}
+
+pub fn sheet_line(sheet: Sheet, day: Date) -> Text {
+  "Wrote a sheet for {day}: {sheet.fronts.size - sheet.new_count} to review, "
+    + "{sheet.new_count} new, {sheet.waiting} waiting."
 }
 
 pub fn card_table(deck: Deck, schedule: Schedule) -> Text {

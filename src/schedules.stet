@@ -26,6 +26,7 @@ pub type Schedule {
   pub readonly entries: Map<Text, Entry>,
   pub readonly last_written: Map<Text, Date>,
   pub readonly applied: Set<Text>,
+  pub readonly sheet_days: Set<Date> = Set(),  // The days whose sheets have been written.
 }
   // Each reply adds at most 1 to the repetitions and to the ease, so no run can reach these limits,
   // as it could fixed ones. They keep SM-2's arithmetic from overflowing on a damaged file.
@@ -34,6 +35,11 @@ pub type Schedule {
   // A Message-ID is never forgotten.
   claim every method {
     every id in (old @applied) { @applied.has(id) }
+  }
+
+  // Nor is a day that has had its sheet.
+  claim every method {
+    every day in (old @sheet_days) { @sheet_days.has(day) }
   }
 
   // Only a reply changes a card's progress.
@@ -86,6 +92,18 @@ pub fn Schedule.mark_written(edit self, front: Str, today: Date) {
   }
 
   @last_written[front] = today
+}
+
+pub fn Schedule.mark_sheet_written(edit self, fronts: [Text], today: Date) {
+  claim identical(@entries, old @entries) and identical(@applied, old @applied)
+  claim @sheet_days.has(today)
+  claim every front: Text {
+    @last_written.get(front)
+      == if fronts.has(front) { today } else { (old @last_written).get(front) }
+  }
+
+  @sheet_days.add(today)
+  for front in fronts { @last_written[front] = today }
 }
 
 pub fn Schedule.apply_all(edit self, reviews: [Review]) -> List<Outcome> {

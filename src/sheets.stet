@@ -26,7 +26,47 @@ pub Limits is Json
 // cards that the limits left off.
 pub data Sheet { fronts: List<Text>, new_count: Size, waiting: Size } where new_count <= fronts.size
 
-pub fn choose(deck: Deck, schedule: Schedule, limits: Limits, today: Date) -> Sheet {
+pub Sheet is Json
+
+// Every sheet that has been numbered. A reply to one may come at any time, so none is dropped.
+pub type History { pub readonly by_day: Map<Date, Sheet> }
+
+pub History is Json { is_saved = true }
+
+pub fn History.new() -> History { History { by_day: Map() } }
+
+// Each earlier sheet is still there, with the same card at each number.
+pub spec fn keeps_sheets(before: History, after: History) -> Bool {
+  every day, sheet in before.by_day { after.by_day.get(day) == sheet }
+}
+
+// Returns the sheet that today still needs, if any. `limits` is none while sheets are off.
+pub fn History.next_sheet(
+  edit self,
+  deck: Deck,
+  schedule: Schedule,
+  limits: Limits?,
+  today: Date,
+) -> Sheet? {
+  claim keeps_sheets(old self, self)
+  claim if result is some(sheet) { @by_day.get(today) == sheet } else { identical(self, old self) }
+  claim if schedule.sheet_days.has(today) { result is none }
+  claim if result is some(sheet) and not (old @by_day).has(today) {
+    not sheet.fronts.is_empty() and limits is some(set) and is_within(sheet, set, schedule)
+  }
+
+  if schedule.sheet_days.has(today) { return none }
+
+  // A run stopped after numbering this sheet, and the learner may have it already.
+  if @by_day.get(today) is some(unfinished) { return unfinished }
+
+  sheet = choose(deck, schedule, try limits, today)
+  if sheet.fronts.is_empty() { return none }
+  @by_day[today] = sheet
+  sheet
+}
+
+fn choose(deck: Deck, schedule: Schedule, limits: Limits, today: Date) -> Sheet {
   claim is_within(result, limits, schedule)
   claim every front in result.fronts { is_wanted(front, deck, schedule, today) }
 
