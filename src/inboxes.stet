@@ -7,7 +7,7 @@ import ./answers
 import ./decks { Deck }
 import ./mbox
 import ./replies { Reply }
-import ./schedules { Review, Schedule }
+import ./schedules { Mark, Review, Schedule }
 
 // The learner's calendar, at the time of a run.
 pub data Calendar { zone: Zone, today: Date }
@@ -136,9 +136,10 @@ spec fn fits(reply: Reply, deck: Deck, calendar: Calendar) -> Bool {
 // from the nearest day to that between the flashcard's and today, or from today if it has no date.
 spec fn is_review_of(review: Review, reply: Reply, deck: Deck, calendar: Calendar) -> Bool {
   review.message_id == reply.message_id
-    and review.answer == reply.answer
     and reply.tag.topic is :card(id)
-    and deck.cards_by_id.get(id)?.front == review.front
+    and deck.cards_by_id.get(id) is some(card)
+    and review.marks.size == 1
+    and review.marks.get(card.front) == Mark { answer: reply.answer, is_in_deck: true }
     and review.asked == reply.tag.day
     and review.asked <= review.answered <= calendar.today
     and match reply.sent {
@@ -164,5 +165,7 @@ fn to_review(reply: Reply, deck: Deck, calendar: Calendar) -> Review {
   // A reply was written between its flashcard's day and today, whatever a wrong clock says.
   dated = reply.sent.map(sent => calendar.zone.to_local(sent).date) else calendar.today
   answered = max(asked, min(dated, calendar.today))
-  Review { message_id: reply.message_id, front: card.front, asked, answered, answer: reply.answer }
+  var marks = Map<Text, Mark>()
+  marks[card.front] = Mark { answer: reply.answer, is_in_deck: true }
+  Review { message_id: reply.message_id, asked, answered, marks }
 }

@@ -104,7 +104,7 @@ test "however messages are put in a file, no reply is lost in silence" (messages
 
   inbox = inbox_of(file.replace("\n", each("\n", "\r\n")), deck(), schedule, name)
   reviews = inbox.reviews()
-  expect reviews.all(review => review.answer.note.is_empty())
+  expect reviews.all(review => review.marks["perro"].answer.note.is_empty())
   if inbox.problems.is_empty() { expect reviews.map(review => review.message_id) == new_ids }
 
   is_real_mbox = name == "in" and messages.all(((_, is_marked)) => is_marked)

@@ -127,7 +127,7 @@ fn run(folder: Path, mailboxes: [cli.File], options: Run) -> u8 {
 
   for problem in inbox.problems { io.print_error(reports.problem_line(problem)) }
   for at, review in reviews {
-    if reports.review_line(review, outcomes[at]) is some(line) { Console.print(line) }
+    for line in reports.review_lines(review, outcomes[at]) { Console.print(line) }
   }
 
   if not mailboxes.is_empty() { Console.print(reports.reply_totals(inbox, outcomes)) }

@@ -14,15 +14,18 @@ pub fn problem_line(problem: Problem) -> Text {
   )
 }
 
-// Returns none for a repeat, which is only counted.
-pub fn review_line(review: Review, outcome: Outcome) -> Text? {
-  effect = match outcome {
-    :rescheduled(entry) => "next due {due_text(entry)}"
-    :not_due => "not counted, since that review was already graded"
-    :already_applied => return none
-  }
+// A repeat has no lines, and is only counted.
+pub fn review_lines(review: Review, outcome: Outcome) -> List<Text> {
+  :applied(effects) = outcome else return []
+  review.marks.map((front, mark) => {
+    effect = match effects[front] {
+      :rescheduled(entry) => "next due {due_text(entry)}"
+      :not_due => "not counted, since that review was already graded"
+      :left_deck => "not counted, since it has left the deck"
+    }
 
-  "{printf.replace_control_chars(review.front)}: grade {review.answer.grade}, {effect}"
+    "{printf.replace_control_chars(front)}: grade {mark.answer.grade}, {effect}"
+  })
 }
 
 pub fn reply_totals(inbox: Inbox, outcomes: [Outcome]) -> Text {

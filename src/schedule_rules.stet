@@ -29,10 +29,28 @@ pub spec fn is_due_on(card: Standing, day: Date) -> Bool {
   time.days_between(reviewed, day) >= card.interval_days
 }
 
+// What a review says of a card. A grade for one that has left the deck doesn't count.
+pub spec fn answer_to(review: Review, front: Text) -> Answer? {
+  mark = try review.marks.get(front)
+  if mark.is_in_deck { mark.answer } else { none }
+}
+
+pub spec fn is_failed(review: Review, front: Text) -> Bool {
+  answer_to(review, front) is some(answer) and answer.grade < 3
+}
+
+pub spec fn rescheduled_to(outcome: Outcome, front: Text) -> Entry? {
+  if outcome is :applied(effects) and effects.get(front) is some(:rescheduled(entry)) {
+    entry
+  } else {
+    none
+  }
+}
+
 // SM-2, counted from the day of the reply. A pass counts only if it answers a card that was due. A
 // failure leaves the ease as it is if the card has no repetitions and wasn't due.
-spec fn graded(card: Standing, review: Review) -> Standing {
-  grade = review.answer.grade
+spec fn graded(card: Standing, answer: Answer, review: Review) -> Standing {
+  grade = answer.grade
   if grade >= 3 and not is_due_on(card, review.asked) { return card }
 
   Standing {
@@ -50,15 +68,15 @@ spec fn graded(card: Standing, review: Review) -> Standing {
       max(130, card.ease + 10 - (5 - grade) * (8 + (5 - grade) * 2))
     },
     reviewed: review.answered,
-    note: if review.answer.note.is_empty() { card.note } else { review.answer.note.bytes },
+    note: if answer.note.is_empty() { card.note } else { answer.note.bytes },
   }
 }
 
 // Whether every later reply to the same card answers a copy that had been written by the day of
 // this one, and counts from that day or after. That's so of replies that are sent in one sitting.
-pub spec fn has_only_copies_after(reviews: [Review], at: Int) -> Bool {
+pub spec fn has_only_copies_after(reviews: [Review], at: Int, front: Text) -> Bool {
   0 <= at < reviews.size and every later in reviews[at + 1..] {
-    later.front != reviews[at].front or later.asked <= reviews[at].answered <= later.answered
+    answer_to(later, front) is none or later.asked <= reviews[at].answered <= later.answered
   }
 }
 
@@ -80,11 +98,12 @@ pub spec fn standing_after(
 ) -> Standing {
   if count <= 0 { return standing_of(start.entries.get(front)) }
   card = standing_after(start, reviews, count - 1, front)
-  is_own = is_new_at(start, reviews, count - 1) and reviews[count - 1].front == front
-  if is_own { graded(card, reviews[count - 1]) } else { card }
+  if not is_new_at(start, reviews, count - 1) { return card }
+  answer = answer_to(reviews[count - 1], front) else return card
+  graded(card, answer, reviews[count - 1])
 }
 
-// Each new review has been applied to its own card, once and in order, and nothing else has been.
+// Each new review has been applied to its own cards, once and in order, and nothing else has been.
 pub spec fn is_result(end: Schedule, start: Schedule, reviews: [Review]) -> Bool {
   (every id: Text { end.applied.has(id) == is_seen(start, reviews, id) }) and every front: Text {
     standing_of(end.entries.get(front)) == standing_after(start, reviews, reviews.size, front)

@@ -13,13 +13,17 @@ const head_start = 1_000_000
 // More days than lie between any two dates.
 const calendar_days = 7_000_000
 
-// A reply that has been understood. `asked` is the day of the flashcard that it answers.
-pub data Review { message_id: Text, front: Text, asked: Date, answered: Date, answer: Answer }
+// A reply that has been understood. `asked` is the day of the flashcard or sheet that it answers.
+// `marks` are by the cards' fronts, in the order typed.
+pub data Review { message_id: Text, asked: Date, answered: Date, marks: Map<Text, Mark> }
+pub data Mark { answer: Answer, is_in_deck: Bool }
 
 // A card that has been reviewed. `note` is the latest one that the learner wrote, or is empty.
 pub data Entry { progress: Progress, reviewed: Date, note: Text }
 
-pub type Outcome = rescheduled(Entry) | not_due | already_applied
+// An applied review has an effect for each of its marks.
+pub type Outcome = applied(Map<Text, Effect>) | already_applied
+pub type Effect = rescheduled(Entry) | not_due | left_deck
 
 // The maps' keys are cards' fronts. A card that leaves the deck stays here, in case it comes back.
 pub type Schedule {
@@ -28,7 +32,7 @@ pub type Schedule {
   pub readonly applied: Set<Text>,
   pub readonly sheet_days: Set<Date> = Set(),  // The days whose sheets have been written.
 }
-  // Each reply adds at most 1 to the repetitions and to the ease, so no run can reach these limits,
+  // Each reply adds at most 1 to a card's repetitions and ease, so no run can reach these limits,
   // as it could fixed ones. They keep SM-2's arithmetic from overflowing on a damaged file.
   claim is_within_reach(@entries, @applied)
 
@@ -119,33 +123,39 @@ pub fn Schedule.apply_all(edit self, reviews: [Review]) -> List<Outcome> {
 
   // A card that no new reply answers is left as it was.
   claim every front: Text {
-    @entries.get(front) == (old @entries).get(front)
-      or any at, review in reviews { review.front == front and is_new_at(old self, reviews, at) }
+    @entries.get(front) == (old @entries).get(front) or any at, review in reviews {
+      answer_to(review, front) is not none and is_new_at(old self, reviews, at)
+    }
   }
 
   // A new grade under 3 starts its card again.
   claim every at, review in reviews {
-    if is_new_at(old self, reviews, at) and review.answer.grade < 3 {
-      result[at] is :rescheduled(entry)
-        and entry.progress.repetitions == 0
-        and entry.progress.interval_days == 1
+    every front: Text {
+      if is_new_at(old self, reviews, at) and is_failed(review, front) {
+        rescheduled_to(result[at], front) is some(entry)
+          and entry.progress.repetitions == 0
+          and entry.progress.interval_days == 1
+      }
     }
   }
 
   // Failing several copies of a card in one sitting lowers its ease once at most.
   claim every at, outcome in result {
-    if outcome is :rescheduled(entry)
-        and reviews[at].answer.grade < 3
-        and has_only_copies_after(reviews, at) {
-      @entries.get(reviews[at].front)?.progress.ease == entry.progress.ease
+    every front: Text {
+      if rescheduled_to(outcome, front) is some(entry)
+          and is_failed(reviews[at], front)
+          and has_only_copies_after(reviews, at, front) {
+        @entries.get(front)?.progress.ease == entry.progress.ease
+      }
     }
   }
 
   // What a card's last counted reply left is what's kept.
   claim every at, outcome in result {
-    if outcome is :rescheduled(entry) {
-      @entries.get(reviews[at].front) == entry or any later in at + 1..reviews.size {
-        reviews[later].front == reviews[at].front and result[later] is :rescheduled(_)
+    every front: Text {
+      if rescheduled_to(outcome, front) is some(entry) {
+        @entries.get(front) == entry
+          or any later in at + 1..reviews.size { rescheduled_to(result[later], front) is not none }
       }
     }
   }
@@ -162,14 +172,16 @@ pub fn Schedule.apply_all(edit self, reviews: [Review]) -> List<Outcome> {
     }
 
     invariant every earlier, outcome in outcomes {
-      if outcome is :rescheduled(entry)
-          and reviews[earlier].answer.grade < 3
-          and has_only_copies_after(reviews, earlier) {
-        @entries.get(reviews[earlier].front) is some(kept)
-          and kept.progress.ease == entry.progress.ease
-          and kept.progress.repetitions == 0
-          and kept.progress.interval_days == 1
-          and kept.reviewed >= reviews[earlier].answered
+      every front: Text {
+        if rescheduled_to(outcome, front) is some(entry)
+            and is_failed(reviews[earlier], front)
+            and has_only_copies_after(reviews, earlier, front) {
+          @entries.get(front) is some(kept)
+            and kept.progress.ease == entry.progress.ease
+            and kept.progress.repetitions == 0
+            and kept.progress.interval_days == 1
+            and kept.reviewed >= reviews[earlier].answered
+        }
       }
     }
 
@@ -191,7 +203,6 @@ pub fn twice_is_once(take schedule: Schedule, reviews: [Review]) -> ProofOnly<Bo
 
 fn Schedule.apply(edit self, review: Review) -> Outcome {
   spec is_new = not (old @applied).has(review.message_id)
-  spec grade = review.answer.grade
   claim never panics
   claim @applied.has(review.message_id)
   claim every id: Text {
@@ -201,68 +212,98 @@ fn Schedule.apply(edit self, review: Review) -> Outcome {
   claim if not is_new { identical(self, old self) }
   claim identical(@last_written, old @last_written)
   claim (result is :already_applied) == not is_new
-  claim if is_new and grade < 3 { result is :rescheduled(_) }
-  claim if result is :rescheduled(entry) {
-    @entries.get(review.front) == entry
-  } else {
-    identical(@entries, old @entries)
+
+  // Every card that the reply grades gets its own grade, and no other card changes.
+  claim every front: Text {
+    if is_new and answer_to(review, front) is some(answer) {
+      standing_of(@entries.get(front))
+        == graded(standing_of((old @entries).get(front)), answer, review)
+    } else {
+      rescheduled_to(result, front) is none
+    }
   }
 
-  claim if is_new {
-    standing_of(@entries.get(review.front))
-      == graded(standing_of((old @entries).get(review.front)), review)
+  claim every front: Text {
+    if rescheduled_to(result, front) is some(entry) {
+      @entries.get(front) == entry
+    } else {
+      @entries.get(front) == (old @entries).get(front)
+    }
   }
 
-  claim every other: Text {
-    other == review.front or @entries.get(other) == (old @entries).get(other)
+  claim every front: Text {
+    if is_new and is_failed(review, front) {
+      rescheduled_to(result, front) is some(entry)
+        and entry.progress.repetitions == 0
+        and entry.progress.interval_days == 1
+    }
   }
 
-  claim if is_new and grade < 3 {
-    @entries.get(review.front) is some(entry)
-      and entry.progress.repetitions == 0
-      and entry.progress.interval_days == 1
+  claim every front, mark in review.marks {
+    if is_new {
+      result is :applied(made) and made.get(front) == (old self).effect(front, mark, review)
+    }
   }
 
-  claim if is_new and (old self).is_due(review.front, review.asked) {
-    @entries.get(review.front) is some(entry)
-      and entry.progress
-        == ((old @entries).get(review.front)?.progress else Progress.new()).after(grade)
-  }
-
-  // Once a flashcard has been graded, passing it again can't put its card further off.
-  claim if grade >= 3 and not (old self).is_due(review.front, review.asked) {
-    identical(@entries, old @entries)
-  }
-
-  claim if result is :rescheduled(_) and review.asked <= review.answered {
-    not @is_due(review.front, review.asked)
+  claim every front: Text {
+    if rescheduled_to(result, front) is not none and review.asked <= review.answered {
+      not @is_due(front, review.asked)
+    }
   }
 
   if @applied.has(review.message_id) { return :already_applied }
+
+  var effects = Map<Text, Effect>()
+  for front, mark in review.marks { effects[front] = @effect(front, mark, review) }
+
   @applied.add(review.message_id)
+  for front, effect in effects {
+    if effect is :rescheduled(entry) { @entries[front] = entry }
+  }
+
+  :applied(effects)
+}
+
+// What one mark of a new review does to its card.
+fn Schedule.effect(self, front: Str, mark: Mark, review: Review) -> Effect {
+  spec grade = mark.answer.grade
+  claim never panics
+  claim (result is :left_deck) == not mark.is_in_deck
+
+  // Once a flashcard has been graded, passing it again can't put its card further off.
+  claim (result is :not_due)
+    == (mark.is_in_deck and grade >= 3 and not @is_due(front, review.asked))
+
+  claim if result is :rescheduled(entry) {
+    standing_of(entry) == graded(standing_of(@entries.get(front)), mark.answer, review)
+  }
+
+  claim if result is :rescheduled(entry) and @is_due(front, review.asked) {
+    entry.progress == (@entries.get(front)?.progress else Progress.new()).after(grade)
+  }
+
+  if not mark.is_in_deck { return :left_deck }
 
   // An unanswered card is written every morning. Passing each copy mustn't count as a new review.
-  was_due = @is_due(review.front, review.asked)
-  if sm2.is_pass(review.answer.grade) and not was_due { return :not_due }
+  was_due = @is_due(front, review.asked)
+  if sm2.is_pass(mark.answer.grade) and not was_due { return :not_due }
 
   prove @applied.size < 1 << 32
 
   // Only a due card's interval grows, and that one fits between two dates.
-  prove if was_due and @entries.get(review.front)?.progress is some(last) {
+  prove if was_due and @entries.get(front)?.progress is some(last) {
     last.interval_days * last.ease.units <= calendar_days * last.ease.units
   }
 
-  entry = reviewed_entry(@entries.get(review.front), review, was_due)
-  @entries[review.front] = entry
-  :rescheduled(entry)
+  :rescheduled(reviewed_entry(@entries.get(front), mark.answer, review.answered, was_due))
 }
 
-inline fn reviewed_entry(before: Entry?, review: Review, was_due: Bool) -> Entry {
+inline fn reviewed_entry(before: Entry?, answer: Answer, day: Date, was_due: Bool) -> Entry {
   last = before?.progress else Progress.new()
 
   // Failing another copy of a card that has just been failed is still the same lapse.
   is_same_lapse = last.repetitions == 0 and not was_due
-  progress = if is_same_lapse { last.restarted() } else { last.after(review.answer.grade) }
-  note = if review.answer.note.is_empty() { before?.note else "" } else { review.answer.note }
-  Entry { progress, reviewed: review.answered, note }
+  progress = if is_same_lapse { last.restarted() } else { last.after(answer.grade) }
+  note = if answer.note.is_empty() { before?.note else "" } else { answer.note }
+  Entry { progress, reviewed: day, note }
 }

@@ -7,11 +7,14 @@ fn day(number: Int) -> Date {
 fn review(id: Str, grade: Grade, asked: Int, answered: Int, note: Str = "") -> Review {
   Review {
     message_id: id,
-    front: "perro",
     asked: day(asked),
     answered: day(answered),
-    answer: Answer { grade, note },
+    marks: Map.of_pairs([("perro", mark(grade, note))]),
   }
+}
+
+fn mark(grade: Grade, note: Str = "", is_in_deck: Bool = true) -> Mark {
+  Mark { answer: Answer { grade, note }, is_in_deck }
 }
 
 fn after(reviews: [Review]) -> Schedule {
@@ -40,7 +43,7 @@ test "a due card needs one flashcard a day" {
 test "passing several copies of a card in one sitting counts once" {
   var schedule = after([review("a", 5, 1, 3)])
   expect schedule.apply_all([review("b", 5, 2, 3), review("c", 5, 3, 3), review("d", 5, 1, 9)])
-    == [Outcome.not_due, :not_due, :not_due]
+    == List.filled(3, Outcome.applied(Map.of_pairs([("perro", Effect.not_due)])))
   expect schedule.entries == after([review("a", 5, 1, 3)]).entries
 }
 
@@ -98,4 +101,23 @@ test "the same replies change nothing after a save" (steps: [(Few, Grade, Few, F
   var twice = json.decode_saved<Schedule>(json.encode(once))
   expect twice.apply_all(reviews).all(outcome => outcome is :already_applied)
   expect twice == once
+}
+
+test "a review of several cards does what a review of each would, and just once" (
+  steps: [(Few, Few, List<(Few, Grade, Bool)>)],
+) {
+  var together = Schedule.new(), apart = Schedule.new()
+  for at, (asked, delay, typed) in steps {
+    marks =
+      Map.of(typed, ((card, grade, is_in_deck)) => ("{card}", mark(grade, "{at}", is_in_deck)))
+    whole = Review { ..review("{at}", 0, asked, asked + delay), marks }
+    expect together.apply_all([whole, whole]) is [:applied(_), :already_applied]
+    for front, one in marks {
+      if not one.is_in_deck { continue }
+      alone = Map.of_pairs([(front, one)])
+      _ = apart.apply(Review { ..whole, message_id: "{at}.{front}", marks: alone })
+    }
+  }
+
+  expect together.entries == apart.entries and together.applied.size == steps.size
 }
