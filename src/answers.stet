@@ -45,11 +45,22 @@ pub fn read(text: Str) -> Answer {
 
   own = quoting.own_text(text)
   first = own.lines.first() else fail Unclear.no_own_text
-  (grade, rest) = split_grade(first) else fail Unclear.no_grade
-  if own.lines[1..].any(is_grade) or gives_another_grade(rest) { fail Unclear.several_grades }
+  from_lines(first, own.lines[1..], own.lines[1..own.paragraph_size])
+}
 
-  // Later text may be a signature, which can't always be told from a note.
-  Answer { grade, note: to_note(rest, own.lines[1..own.paragraph_size]) }
+// `first` begins with the grade. `note_lines` are those of the `later` ones that are directly below
+// it, since the rest may be a signature, which can't always be told from a note.
+pub fn from_lines(first: Str, later: [Str], note_lines: [Str]) -> Answer {
+  (grade, rest) = split_grade(first) else fail Unclear.no_grade
+  if later.any(is_grade) or gives_another_grade(rest) { fail Unclear.several_grades }
+  Answer { grade, note: to_note(rest, note_lines) }
+}
+
+// The grade begins `first`, and the note is made from the rest of it and `note_lines`.
+pub spec fn is_read_from(answer: Answer, first: Str, note_lines: [Str]) -> Bool {
+  split_grade(first) is some((written, after_grade))
+    and answer.grade == written
+    and answer.note == to_note(after_grade, note_lines)
 }
 
 fn to_note(after_grade: Str, later_lines: [Str]) -> Text {

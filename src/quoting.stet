@@ -107,6 +107,30 @@ pub fn own_text(text: Str) -> OwnText {
   OwnText { lines: own, paragraph_size: end - start }
 }
 
+// How many lines come before the first that ends the learner's own text.
+pub fn own_size(lines: [Str]) -> Size {
+  claim result <= lines.size
+  claim every line in lines[..result] { not is_on_wrote(line) }
+  claim every at in 0..result { not ends_own_text(lines[at..]) }
+  claim result == lines.size or ends_own_text(lines[result..])
+
+  for at in 0..lines.size {
+    if ends_own_text(lines[at..]) { return at }
+  }
+
+  lines.size
+}
+
+// Given the lines after the learner's own, returns the first few that were taken for their end,
+// such as those of a wrapped attribution.
+pub fn ending(rest: [Str]) -> [Str] {
+  for size in 1..=min(max_attribution_lines, rest.size) {
+    if ends_own_text(rest[..size]) { return rest[..size] }
+  }
+
+  rest.first_items(1)
+}
+
 pub fn trimmed_lines(text: Str) -> List<Str> {
   claim result.size == text.lines().size
   claim every at, line in text.lines() { result[at] == trimmed(line) }
@@ -115,7 +139,7 @@ pub fn trimmed_lines(text: Str) -> List<Str> {
 }
 
 // Invisible characters are trimmed too, so that one can't hide a quotation mark.
-fn trimmed(line: Str) -> Str {
+pub fn trimmed(line: Str) -> Str {
   // However a quoted line is indented, it comes out with its mark first.
   claim every at, byte in line.bytes {
     if byte == '>' and every indent in line.bytes[..at] { indent is ' ' | '\t' } {

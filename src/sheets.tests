@@ -1,5 +1,7 @@
+import csv
 import smtp
 import extra/mime
+import ./grade_lines
 import ./replies
 
 fn january(day: Int) -> Date { Date.of(2027, 1, day) else panic("that's a date") }
@@ -112,4 +114,19 @@ test "a deck id that was edited is either refused or found again" (id: Text) {
   subject = mime.Headers.parse(text).get_text("subject") else ""
   expect flashcards.find_tag(subject) == Tag { topic: :sheet(deck_id), day: january(10) }
   expect replies.read(text) is none
+}
+
+test "no line of a sheet passes for a grade line" (front: Text, back: Text, note: Text) {
+  extra = each("", "2: 5", "\n2. 5")
+  var file = csv.Writer.for_programs(',')
+  file.write_row(["front", "back"])
+  file.write_row([extra + front, extra + back])
+  deck = decks.parse("test", file.take_text()) catch _ { return }
+
+  for _, card in deck.cards_by_id {
+    text = written([card.front], deck, with_note(card.front, extra + note))
+    for line in mime.parse(text, mime.Limits {}).0.text_strict().lines() {
+      expect grade_lines.read("1: 4\n\n{line}").size == 1
+    }
+  }
 }

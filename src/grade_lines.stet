@@ -1,0 +1,158 @@
+// Reads the numbered grades and notes from the text of a reply to a sheet.
+
+import unicode
+import ./answers { Answer }
+import ./quoting
+
+pub data Numbered { number: Int, answer: Answer }
+
+pub data NoGradeLine {}
+
+NoGradeLine is Shown {
+  fn text(self) -> Text {
+    "its new text doesn't begin with a number and its grade, as in 3: 2"
+  }
+}
+
+// `number` is text, since it may be too large for an Int.
+pub data BadNumber { number: Text, flaw: Flaw }
+
+pub table Flaw     | message: Str {
+  repeated         | "is repeated"
+  not_on_sheet     | "isn't on that sheet"
+  no_grade         | "has no grade from 0 to 5 on its line"
+  several_grades   | "seems to have more than one grade"
+  runs_on          | "has a note that runs on to a line that begins with a digit"
+  like_attribution | "can't be told from the start of the quoted message"
+}
+
+BadNumber is Shown {
+  fn text(self) -> Text { "number {@number} {@flaw.message}" }
+}
+
+// Returns an answer for each grade line, in the order typed.
+pub fn read(text: Str) -> List<Numbered> {
+  spec all_lines = quoting.trimmed_lines(text)
+  spec own_lines = all_lines[..quoting.own_size(all_lines)]
+
+  // Each number has the grade on its own line, and that line is new text.
+  claim if succeeds {
+    every given in result {
+      any at in 0..own_lines.size {
+        quoting.is_new_text(all_lines, at) and is_read_at(given, own_lines, at)
+      }
+    }
+  }
+
+  // No grade line of the new text is left out.
+  claim if succeeds { result.size == own_lines.count(is_grade_line) }
+  claim if succeeds {
+    every at, line in own_lines {
+      if is_grade_line(line) {
+        any given in result { is_read_at(given, own_lines, at) }
+      }
+    }
+  }
+
+  lines = quoting.trimmed_lines(text)
+  own = lines[..quoting.own_size(lines)]
+  check_ending(quoting.ending(lines[own.size..]))
+
+  first = own.first_where(line => not is_gap(line)) else fail answers.Unclear.no_own_text
+  if not is_grade_line(first) { fail NoGradeLine {} }
+
+  var numbered = List<Numbered>()
+  for at, line in own {
+    if is_grade_line(line) { numbered.push(read_one(line, own[at + 1..])) }
+  }
+
+  numbered
+}
+
+// The number and the grade are those of the line at `at`. The note is from that line and from those
+// directly below it that aren't blank, quoted or grade lines.
+spec fn is_read_at(given: Numbered, lines: [Str], at: Int) -> Bool {
+  0 <= at < lines.size and is_read_from(given, lines[at], lines[at + 1..])
+}
+
+spec fn is_read_from(given: Numbered, line: Str, below: [Str]) -> Bool {
+  split_number(line) is some((digits, rest))
+    and to_number(digits) == given.number
+    and any size in 0..=below.size {
+      answers.is_read_from(given.answer, rest, below[..size]) and every under in below[..size] {
+        not under.is_empty() and not under.starts_with(">") and not is_grade_line(under)
+      }
+    }
+}
+
+fn read_one(line: Str, below: [Str]) -> Numbered {
+  require is_grade_line(line)
+  claim if succeeds { is_read_from(result, line, below) }
+
+  (digits, rest) = split_number(line) else panic("it's a grade line")
+  number = to_number(digits) else fail BadNumber { number: digits, flaw: :not_on_sheet }
+  later = below[..below.find_where(is_grade_line) else below.size]
+  note_lines = later[..later.find_where(is_gap) else later.size]
+  answer = answers.from_lines(rest, later, note_lines) catch e {
+    fail BadNumber {
+      number: digits,
+      flaw: if e is :no_grade { :no_grade } else { :several_grades },
+    }
+  }
+
+  if note_lines.any(begins_with_digit) { fail BadNumber { number: digits, flaw: :runs_on } }
+  Numbered { number, answer }
+}
+
+// A grade line can look like an attribution, as "2:" does above a quotation. To end the new text
+// there would apply just part of the reply, and to read on might take a grade from a quotation. But
+// a real attribution may begin like a grade line too, with "5. jan." or "8:00".
+fn check_ending(ending: [Str]) {
+  for line in ending {
+    (digits, _) = split_number(line) else continue
+    after_number = line[digits.size..]
+    if is_minutes(after_number) { continue }
+    _ = read_one(line, []) catch e {
+      if after_number.starts_with(".") { continue }
+      fail e
+    }
+
+    fail BadNumber { number: digits, flaw: :like_attribution }
+  }
+}
+
+fn is_minutes(text: Str) -> Bool {
+  text.chars.get(1) is some(tens)
+    and text.chars.get(2) is some(ones)
+    and unicode.is_digit(tens)
+    and unicode.is_digit(ones)
+}
+
+fn is_grade_line(line: Str) -> Bool { split_number(line) is not none }
+
+// Returns the digits of a grade line's number, and the text that should begin with its grade. Lines
+// have been trimmed, so a full stop at the end may have had a space after it.
+fn split_number(line: Str) -> (Str, Str)? {
+  claim if result is not none { not line.starts_with(">") }
+
+  (digits, after_number) = unicode.split_prefix_where(line, unicode.is_digit)
+  if digits.is_empty() { return none }
+  mark = try after_number.chars.first()
+  rest = after_number[mark.utf8_size()..]
+  is_full_stop = mark == '.' and (rest.chars.first() else ' ').is_space()
+  if mark is ':' | '：' or is_full_stop { (digits, quoting.trimmed(rest)) } else { none }
+}
+
+// Returns none if it's too large. The digits may be in any script, as a grade's may.
+fn to_number(digits: Str) -> Int? {
+  var number = 0
+  for digit in digits.chars {
+    number = try (try number.checked_mul(10)).checked_add(try unicode.digit_value(digit))
+  }
+
+  number
+}
+
+fn is_gap(line: Str) -> Bool { line.is_empty() or line.starts_with(">") }
+
+fn begins_with_digit(line: Str) -> Bool { line.chars.first() is some(c) and unicode.is_digit(c) }
