@@ -56,7 +56,8 @@ test "a flashcard is told from other mail, whatever a mail service changes" {
 
   // A learner may reply from the flashcards' own address and name.
   typed = with_field(with_field(threaded, "Message-ID", "<r@x>"), "Auto-Submitted", none)
-  expect replies.read(typed.cut_text("\n\n").0 + "\n\n4\n")?.answer.grade == 4
+  expect replies.read(typed.cut_text("\n\n").0 + "\n\n4\n")?.content
+    == :card("0123456789ab", answers.Answer { grade: 4, note: "" })
 }
 
 test "a tag is found in a Message-ID or a subject" {

@@ -5,9 +5,11 @@ import zone { Zone }
 import extra/mime
 import ./answers
 import ./decks { Deck }
+import ./grade_lines { BadNumber, Numbered }
 import ./mbox
 import ./replies { Reply }
 import ./schedules { Mark, Review, Schedule }
+import ./sheets { History }
 
 // The learner's calendar, at the time of a run.
 pub data Calendar { zone: Zone, today: Date }
@@ -17,6 +19,7 @@ pub data Problem { file: Text, line: Int, subject: Text, reason: Text }
 
 table Mismatch     | message: Str {
   unknown_card     | "its card isn't in this deck"
+  unknown_sheet    | "it answers a sheet that this deck didn't write"
   future_flashcard | "it answers a flashcard for a day that hasn't come"
 }
 
@@ -38,6 +41,7 @@ pub fn Inbox.add_mailbox(
   name: Str,
   file: [u8],
   deck: Deck,
+  history: History,
   schedule: Schedule,
   calendar: Calendar,
 ) {
@@ -48,7 +52,9 @@ pub fn Inbox.add_mailbox(
     Inbox.add_message called
   }
 
-  mbox.each_message(name, file, message => @add_message(name, message, deck, schedule, calendar))
+  mbox.each_message(name, file, message => {
+    @add_message(name, message, deck, history, schedule, calendar)
+  })
 }
 
 fn Inbox.add_message(
@@ -56,6 +62,7 @@ fn Inbox.add_message(
   name: Str,
   message: mbox.Message,
   deck: Deck,
+  history: History,
   schedule: Schedule,
   calendar: Calendar,
 ) {
@@ -72,11 +79,11 @@ fn Inbox.add_message(
   claim if not is_joined
       and not is_repeat
       and replies.read(message.bytes) returns some(reply)
-      and fits(reply, deck, calendar) {
+      and fits(reply, deck, history, calendar) {
     @dated.size == (old @dated).size + 1
       and @dated.last() is some(added)
       and added.sent == reply.sent
-      and is_review_of(added.review, reply, deck, calendar)
+      and is_review_of(added.review, reply, deck, history, calendar)
   } else {
     @dated.size == (old @dated).size
   }
@@ -94,10 +101,12 @@ fn Inbox.add_message(
     return
   }
 
-  @add_reply(message.bytes, deck, calendar) catch e {
-    reason = match e {
+  @add_reply(message.bytes, deck, history, calendar) catch e {
+    reason: Text = match e {
       replies.Unreadable(why) => why.message
       answers.Unclear(why) => why.message
+      grade_lines.NoGradeLine(why) => "{why}"
+      BadNumber(why) => "{why}"
       Mismatch(why) => why.message
     }
 
@@ -123,24 +132,40 @@ pub fn Inbox.reviews(self) -> List<Review> {
     .map(each => each.review)
 }
 
-fn Inbox.add_reply(edit self, bytes: [u8], deck: Deck, calendar: Calendar) {
+fn Inbox.add_reply(edit self, bytes: [u8], deck: Deck, history: History, calendar: Calendar) {
   reply = replies.read(bytes) else return
-  @dated.push(DatedReview { sent: reply.sent, review: to_review(reply, deck, calendar) })
+  @dated.push(DatedReview { sent: reply.sent, review: to_review(reply, deck, history, calendar) })
 }
 
-spec fn fits(reply: Reply, deck: Deck, calendar: Calendar) -> Bool {
-  reply.tag.topic is :card(id) and deck.cards_by_id.has(id) and reply.tag.day <= calendar.today
+spec fn fits(reply: Reply, deck: Deck, history: History, calendar: Calendar) -> Bool {
+  reply.asked <= calendar.today and match reply.content {
+    :card(id, _) => deck.cards_by_id.has(id)
+    :sheet(id, numbered) => id == deck.id
+      and history.by_day.get(reply.asked) is some(sheet)
+      and are_on(sheet.fronts, numbered)
+  }
 }
 
-// The review has the reply's own id, card and answer. It's counted from the reply's local date, or
-// from the nearest day to that between the flashcard's and today, or from today if it has no date.
-spec fn is_review_of(review: Review, reply: Reply, deck: Deck, calendar: Calendar) -> Bool {
+// Each number is on the sheet, and no two name the same card.
+spec fn are_on(fronts: [Text], numbered: [Numbered]) -> Bool {
+  (every given in numbered { 1 <= given.number <= fronts.size }) and every at, given in numbered {
+    every earlier in numbered[..at] { fronts[earlier.number - 1] != fronts[given.number - 1] }
+  }
+}
+
+// The review has the reply's own id, cards and answers. It's counted from the reply's local date,
+// or from the nearest day to that between the flashcard's and today, or from today if it has no
+// date.
+spec fn is_review_of(
+  review: Review,
+  reply: Reply,
+  deck: Deck,
+  history: History,
+  calendar: Calendar,
+) -> Bool {
   review.message_id == reply.message_id
-    and reply.tag.topic is :card(id)
-    and deck.cards_by_id.get(id) is some(card)
-    and review.marks.size == 1
-    and review.marks.get(card.front) == Mark { answer: reply.answer, is_in_deck: true }
-    and review.asked == reply.tag.day
+    and are_marks_of(review.marks, reply, deck, history)
+    and review.asked == reply.asked
     and review.asked <= review.answered <= calendar.today
     and match reply.sent {
       none => review.answered == calendar.today
@@ -149,23 +174,75 @@ spec fn is_review_of(review: Review, reply: Reply, deck: Deck, calendar: Calenda
     }
 }
 
+spec fn are_marks_of(marks: Map<Text, Mark>, reply: Reply, deck: Deck, history: History) -> Bool {
+  match reply.content {
+    :card(id, answer) => deck.cards_by_id.get(id) is some(card)
+      and marks.size == 1
+      and marks.get(card.front) == Mark { answer, is_in_deck: true }
+    :sheet(_, numbered) => history.by_day.get(reply.asked) is some(sheet)
+      and follow_sheet(marks, numbered, sheet.fronts, deck)
+  }
+}
+
+// Each answer goes to the card that had its number on the sheet, and no other card gets one.
+spec fn follow_sheet(
+  marks: Map<Text, Mark>,
+  numbered: [Numbered],
+  fronts: [Text],
+  deck: Deck,
+) -> Bool {
+  marks.size == numbered.size and every given in numbered {
+    fronts.get(given.number - 1) is some(front)
+      and marks.get(front) is some(mark)
+      and mark.answer == given.answer
+      and mark.is_in_deck == (deck.find(front) is not none)
+  }
+}
+
 spec fn is_nearest(day: Date, wanted: Date, first: Date, last: Date) -> Bool {
   day == if wanted < first { first } else if wanted > last { last } else { wanted }
 }
 
-fn to_review(reply: Reply, deck: Deck, calendar: Calendar) -> Review {
-  claim succeeds == fits(reply, deck, calendar)
-  claim if succeeds { is_review_of(result, reply, deck, calendar) }
+fn to_review(reply: Reply, deck: Deck, history: History, calendar: Calendar) -> Review {
+  claim succeeds == fits(reply, deck, history, calendar)
+  claim if succeeds { is_review_of(result, reply, deck, history, calendar) }
 
-  :card(id) = reply.tag.topic else fail Mismatch.unknown_card
-  card = deck.cards_by_id.get(id) else fail Mismatch.unknown_card
-  asked = reply.tag.day
+  asked = reply.asked
+  var marks = Map<Text, Mark>()
+  match reply.content {
+    :card(id, answer) => {
+      card = deck.cards_by_id.get(id) else fail Mismatch.unknown_card
+      marks[card.front] = Mark { answer, is_in_deck: true }
+    }
+    :sheet(id, numbered) => {
+      if id != deck.id { fail Mismatch.unknown_sheet }
+      sheet = history.by_day.get(asked) else fail Mismatch.unknown_sheet
+      marks = sheet_marks(numbered, sheet.fronts, deck)
+    }
+  }
+
   if asked > calendar.today { fail Mismatch.future_flashcard }
 
   // A reply was written between its flashcard's day and today, whatever a wrong clock says.
   dated = reply.sent.map(sent => calendar.zone.to_local(sent).date) else calendar.today
   answered = max(asked, min(dated, calendar.today))
-  var marks = Map<Text, Mark>()
-  marks[card.front] = Mark { answer: reply.answer, is_in_deck: true }
   Review { message_id: reply.message_id, asked, answered, marks }
+}
+
+fn sheet_marks(numbered: [Numbered], fronts: [Text], deck: Deck) -> Map<Text, Mark> {
+  claim succeeds == are_on(fronts, numbered)
+  claim if succeeds { follow_sheet(result, numbered, fronts, deck) }
+
+  var marks = Map<Text, Mark>()
+  for given in numbered {
+    if not 1 <= given.number <= fronts.size {
+      fail BadNumber { number: "{given.number}", flaw: :not_on_sheet }
+    }
+
+    front = fronts[given.number - 1]
+    if marks.has(front) { fail BadNumber { number: "{given.number}", flaw: :repeated } }
+    marks[front] = Mark { answer: given.answer, is_in_deck: deck.find(front) is not none }
+  }
+
+  marks
 }

@@ -14,7 +14,8 @@ fn reply(id: Str, date: Str, body: Str = "4", asked: Int = 7) -> Text {
 fn inbox_of(file: Str, cards: Deck, schedule: Schedule, name: Str = "in") -> Inbox {
   tokyo = zone.parse_posix("JST-9") else panic("that's a zone")
   var inbox = Inbox.new()
-  inbox.add_mailbox(name, file, cards, schedule, Calendar { zone: tokyo, today: january(10) })
+  calendar = Calendar { zone: tokyo, today: january(10) }
+  inbox.add_mailbox(name, file, cards, History.new(), schedule, calendar)
   inbox
 }
 

@@ -103,7 +103,14 @@ fn run(folder: Path, mailboxes: [cli.File], options: Run) -> u8 {
   calendar = local_calendar(now, options.today)
   for mailbox in mailboxes {
     file = io.read(mailbox.path())
-    inbox.add_mailbox(mailbox.text(), file, contents.deck, contents.schedule, calendar)
+    inbox.add_mailbox(
+      mailbox.text(),
+      file,
+      contents.deck,
+      contents.history,
+      contents.schedule,
+      calendar,
+    )
   }
 
   reviews = inbox.reviews()

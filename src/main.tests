@@ -631,3 +631,67 @@ test "a run with sheets on takes turns with another, and with a change of limits
     check_concurrent("run es --today 2027-01-07", other, reads: ["run es --today 2027-01-08"])
   })
 }
+
+fn sheet_reply(id: Str, day: Int, text: Str) -> Text { reply(id, "sheet-test", day, text) }
+
+test "a reply to a sheet is reported whole, with the number that's wrong" with scenarios {
+  with_sheets("--cards 2 --new 2", () => {
+    _ = run_command("run es --today 2027-01-07")
+    _ = run_command("run es --today 2027-01-09")
+    saved = read_file("es/schedule.json")
+    foreign = "it answers a sheet that this deck didn't write"
+    (message, reason) = each(
+      (sheet_reply("a", 7, "1: 5\n2: 4\n01: 5"), "number 1 is repeated"),
+      (sheet_reply("a", 7, "1: 5\n3: 4"), "number 3 isn't on that sheet"),
+      (sheet_reply("a", 7, "1: 5\n0: 4"), "number 0 isn't on that sheet"),
+      (sheet_reply("a", 7, "1: 5\n2:"), "number 2 has no grade from 0 to 5 on its line"),
+      (
+        sheet_reply("a", 7, "5"),
+        "its new text doesn't begin with a number and its grade, as in 3: 2",
+      ),
+      (sheet_reply("a", 6, "1: 5"), foreign),
+      (reply("a", "sheet-other", 7, "1: 5"), foreign),
+      (sheet_reply("a", 9, "1: 5"), "it answers a flashcard for a day that hasn't come"),
+    )
+
+    write_file("in", message)
+    expect run_command("run es in --today 2027-01-07") == CommandResult {
+      exit_code: 1,
+      stdout: "Replies: 0 new, 0 seen before, 1 not understood.\nWrote no sheet for 2027-01-07.\n",
+      stderr: "in:1: skipped \"Re: a card\": {reason}\n",
+    }
+
+    expect read_file("es/schedule.json") == saved
+  })
+}
+
+test "a number keeps its card through any edit, and its reply is applied once" with scenarios {
+  with_sheets("--cards 3 --new 3", () => {
+    _ = run_command("run es --today 2027-01-07")
+    write_file("es/cards.csv", "front,back\ngato,cat\nperro,dog\n")
+    _ = run_command("sheets es {each("--off", "--cards 1 --new 0")}")
+    write_file("in", sheet_reply("a", 7, "3: 1, like gateau\n2: 4\n1: 5"))
+    expect run_command("run es in in --today 2027-01-07").stdout.lines()[..4] == [
+      "gato: grade 1, next due 2027-01-08",
+      "niño: grade 4, not counted, since it has left the deck",
+      "perro: grade 5, next due 2027-01-08",
+      "Replies: 1 new, 1 seen before, 0 not understood.",
+    ]
+
+    write_file("es/cards.csv", "{cards}gato,cat\n")
+    _ = run_command("run es in --today 2027-01-07")
+    expect run_command("list es").stdout.lines()[1..] == [
+      "perro  2027-01-08         1            1  2.60",
+      "niño   new",
+      "gato   2027-01-08         1            0  1.96  like gateau",
+    ]
+  })
+}
+
+test "whatever fails, a reply to a sheet is applied in full or not at all" with scenarios {
+  with_sheets("--cards 3 --new 3", () => {
+    _ = run_command("run es --today 2027-01-07")
+    write_file("in", sheet_reply("a", 7, "1: 5\n2: 0\n3: 4"))
+    check_all_or_nothing("run es in --today 2027-01-08", reads: ["list es"])
+  })
+}

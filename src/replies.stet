@@ -1,12 +1,18 @@
-// Reads an email as a reply to a flashcard.
+// Reads an email as a reply to a flashcard or a sheet.
 
+import time { Date }
 import zone
 import extra/mime
 import ./answers { Answer }
 import ./flashcards { Tag }
+import ./grade_lines { Numbered }
 
-// `sent` is none if the reply has no readable Date.
-pub data Reply { message_id: Text, tag: Tag, sent: Moment?, answer: Answer }
+// `asked` is the day of what it answers. `sent` is none if the reply has no readable Date.
+pub data Reply { message_id: Text, asked: Date, sent: Moment?, content: Content }
+
+pub type Content =
+  | card(card_id: Text, answer: Answer)
+  | sheet(deck_id: Text, numbered: List<Numbered>)
 
 pub table Unreadable | message: Str {
   no_flashcard       | "it doesn't answer a flashcard"
@@ -16,20 +22,26 @@ pub table Unreadable | message: Str {
   no_plain_text      | "it has no plain text, so set your mail program to send that too"
 }
 
-// Returns none for a flashcard, since saving a whole conversation saves those too.
+// Returns none for a flashcard or a sheet, since saving a whole conversation saves those too.
 pub fn read(bytes: [u8]) -> Reply? {
   spec parsed = mime.parse(bytes, mime.Limits {})
 
   // The answer is read from the plain text of an undamaged message, and is never made up.
   claim if succeeds and result is some(reply) {
     parsed.1.is_empty()
-      and reply.answer == answers.read(plain_text(parsed.0))
       and reply.message_id == message_id(parsed.0.headers)
-      and reply.tag == answered_tag(parsed.0.headers)
+      and answered_tag(parsed.0.headers) is some(found)
+      and reply.asked == found.day
+      and match reply.content {
+        :card(card_id, answer) =>
+          found.topic == :card(card_id) and answer == answers.read(plain_text(parsed.0))
+        :sheet(deck_id, numbered) =>
+          found.topic == :sheet(deck_id) and numbered == grade_lines.read(plain_text(parsed.0))
+      }
   }
 
-  // Just a flashcard is passed over. It has a flashcard's Message-ID, or else is automatic and has
-  // a flashcard's heading.
+  // Just a flashcard or a sheet is passed over. It has the Message-ID of one, or else is automatic
+  // and has the heading of one.
   spec has_own_id = message_id(parsed.0.headers) is some(tagged) and flashcards.is_own_id(tagged)
   spec is_flashcard =
     has_own_id or (is_automatic(parsed.0.headers) and flashcards.has_own_heading(parsed.0.headers))
@@ -49,9 +61,12 @@ pub fn read(bytes: [u8]) -> Reply? {
   if not problems.is_empty() { fail Unreadable.damaged }
   Reply {
     message_id: id else fail Unreadable.no_message_id,
-    tag,
+    asked: tag.day,
     sent: sent_at(headers),
-    answer: answers.read(plain_text(message)),
+    content: match tag.topic {
+      :card(card_id) => :card(card_id, answers.read(plain_text(message)))
+      :sheet(deck_id) => :sheet(deck_id, grade_lines.read(plain_text(message)))
+    },
   }
 }
 

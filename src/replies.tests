@@ -5,10 +5,13 @@ const id_field = "Message-ID: <r1@example.org>\n"
 const reply_field = "In-Reply-To: <vocab-2027-01-07-aaaa@example.com>\n"
 const fields = id_field + reply_field
 
-fn answer_of(message: Str) -> Answer? { read(message)?.answer }
+fn answer_of(message: Str) -> Answer? {
+  :card(_, answer) = (try read(message)).content else return none
+  answer
+}
 
 fn card_of(extra_fields: Str) -> Text? {
-  :card(id) = (try read("{id_field}{extra_fields}\n4\n")).tag.topic else return none
+  :card(id, _) = (try read("{id_field}{extra_fields}\n4\n")).content else return none
   id
 }
 
@@ -21,9 +24,9 @@ test "a plain reply is read" {
   thursday = time.Date.of(2027, 1, 7) else panic("that's a date")
   expect read("{fields}Date: Thu, 7 Jan 2027 10:00:00 +0100\n\n4 easy\n\n> 2\n") == Reply {
     message_id: "r1@example.org",
-    tag: Tag { topic: :card("aaaa"), day: thursday },
+    asked: thursday,
     sent: thursday.start_of_day() + 9h,
-    answer: Answer { grade: 4, note: "easy" },
+    content: :card("aaaa", Answer { grade: 4, note: "easy" }),
   }
 }
 
@@ -107,4 +110,12 @@ test "no header or body causes a panic" (header: List<u8>, body: List<u8>) {
     concat([fields, each("", "Content-Type: multipart/mixed; boundary=b\n"), header, "\n\n", body])
   _ = has_joined_message(message)
   _ = read(message) catch _ { return }
+}
+
+test "a reply to a sheet is read, even if its Message-ID is built from the sheet's" {
+  tag = "vocab-2027-01-07-sheet-test"
+  id = each("r1", "re-{tag}", "{tag}.1", "{tag}-re")
+  numbered = Numbered { number: 3, answer: Answer { grade: 2, note: "" } }
+  expect read("Message-ID: <{id}@x>\nIn-Reply-To: <{tag}@x>\n\n3: 2\n")?.content
+    == :sheet("test", [numbered])
 }
