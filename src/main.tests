@@ -25,6 +25,7 @@ const gato = "fb59ca8f3f83"
 const nueve = "b7ce47e5afbe"
 const mesa = "7efcc3c153c5"
 const casa = "3f861463bf52"
+const agua = "116058effb1c"
 
 // A reply with an old grade quoted below it. By default it's sent on the flashcard's own day.
 fn reply(id: Str, card_id: Str, day: Int, text: Str, sent: Int? = none) -> Text {
@@ -693,5 +694,136 @@ test "whatever fails, a reply to a sheet is applied in full or not at all" with 
     _ = run_command("run es --today 2027-01-07")
     write_file("in", sheet_reply("a", 7, "1: 5\n2: 0\n3: 4"))
     check_all_or_nothing("run es in --today 2027-01-08", reads: ["list es"])
+  })
+}
+
+// The owner's example, in which a deck is on its way when sheets are turned on.
+fn with_example(scene: fn()) {
+  entries = [
+    ("perro", 2, 6, "2.5", 1, ""),
+    ("gato", 1, 1, "2.5", 4, "like gateau"),
+    ("casa", 1, 1, "2.36", 6, ""),
+    ("libro", 2, 6, "2.5", 3, ""),
+  ].map(((front, repetitions, interval, ease, day, note)) => """
+    "{front}": \{
+      "progress": \{"repetitions": {repetitions}, "interval_days": {interval}, "ease": {ease}},
+      "reviewed": "2027-01-0{day}", "note": "{note}"}
+    """)
+
+  with_deck(() => {
+    write_words("perro gato mesa casa libro agua sol luna")
+    write_file(
+      "es/schedule.json",
+      `{"last_written":{},"applied":[],"entries":{` + entries.join(",") + "}}",
+    )
+    expect run_command("sheets es --cards 4 --new 2")
+      == CommandResult { stdout: "Sheets are on: 4 in all, 2 new.\n" }
+    scene()
+  })
+}
+
+fn write_words(fronts: Str) {
+  write_file(
+    "es/cards.csv",
+    "front,back\n" + fronts.words().map(front => "{front},a word\n").join(""),
+  )
+}
+
+fn expect_run(arguments: Str, lines: [Str], exit_code: Int = 0) {
+  result = run_command("run es {arguments}")
+  expect result.exit_code == exit_code and result.stdout.lines() == lines
+  expect result.stderr.contains("skipped") == (exit_code == 1)
+}
+
+test "three days of sheets" with scenarios {
+  with_example(() => {
+    expect_run("--today 2027-01-07", [
+      "Wrote a sheet for 2027-01-07: 3 to review, 1 new, 3 waiting.",
+    ])
+    expect questions(7) == ["(1) gato", "(2) perro", "(3) casa", "(4) mesa"]
+
+    write_words("luna sol agua libro mesa gato perro")
+    quotation = "On Thu, Jan 7, 2027 at 8:00 AM Flashcards <a@example.org> wrote:\n4: 5\n> 4: 0"
+    typed = "2: 4\n1. 2, not gateau\nthe French cake\n\n3:5\n\nAnn Lee\n12 High St"
+    write_file("first", sheet_reply("s1", 7, "{typed}\n\n{quotation}"))
+    expect_run("first first --today 2027-01-07", [
+      "perro: grade 4, next due 2027-01-22",
+      "gato: grade 2, next due 2027-01-08",
+      "casa: grade 5, not counted, since it has left the deck",
+      "Replies: 1 new, 1 seen before, 0 not understood.",
+      "Wrote no sheet for 2027-01-07.",
+    ])
+
+    unclear = ["4: 5\n4: 3", "4: 5\n5: 3", "4", "4: 5\n1: 3 or 4", "4: 5\n1 3", "4: 5\n1:\n3"]
+    var bad = "From a\n{read_file(sheet_path(7)) else panic("it was written")}\n"
+    for at, text in unclear { bad.add(sheet_reply("b{at}", 7, text)) }
+    bad.add(sheet_reply("b7", 7, "> 4: 5\n\n{quotation}"))
+    bad.add(reply("b8", "sheet-test", 6, "1: 5", sent: 7) + reply("b9", "sheet-other", 7, "4: 5"))
+    write_file("bad", bad)
+    expect_run(
+      "first bad --today 2027-01-08",
+      lines: [
+        "Replies: 0 new, 1 seen before, 9 not understood.",
+        "Wrote a sheet for 2027-01-08: 1 to review, 2 new, 2 waiting.",
+      ],
+      exit_code: 1,
+    )
+
+    write_file(
+      "more",
+      sheet_reply("s3", 8, "2: 5\n3: 1, the sun\n\nGet Outlook for iOS").replace("12:00", "12:02")
+        + reply("s2", "sheet-test", 7, "4: 3\n2: 5\n1: 0", sent: 8)
+        + reply("f1", agua, 6, "4", sent: 8).replace("12:00", "12:03"),
+    )
+    expect_run("more --today 2027-01-09", [
+      "mesa: grade 3, next due 2027-01-09",
+      "perro: grade 5, not counted, since that review was already graded",
+      "gato: grade 0, next due 2027-01-09",
+      "luna: grade 5, next due 2027-01-09",
+      "sol: grade 1, next due 2027-01-09",
+      "agua: grade 4, next due 2027-01-09",
+      "Replies: 3 new, 0 seen before, 0 not understood.",
+      "Wrote a sheet for 2027-01-09: 4 to review, 0 new, 2 waiting.",
+    ])
+
+    expect run_command("sheets es --off") == CommandResult { stdout: "Sheets are off.\n" }
+    fields = "In-Reply-To: <replaced@example.org>\nSubject: Re: [vocab-2027-01-09-sheet-test]"
+    write_file("last", "Message-ID: <s4@x>\n{fields}\nDate: 9 Jan 2027 12:01 +0000\n\n4: 5\n")
+    expect_run("last --today 2027-01-09", [
+      "libro: grade 5, next due 2027-01-24",
+      "Replies: 1 new, 0 seen before, 0 not understood.",
+      "Wrote 2 flashcards for 2027-01-09.",
+    ])
+
+    expect run_command("list es").stdout.lines() == [
+      "card   due         interval  repetitions  ease  note",
+      "luna   2027-01-09         1            1  2.60",
+      "sol    2027-01-09         1            0  1.96  the sun",
+      "agua   2027-01-09         1            1  2.50",
+      "libro  2027-01-24        15            3  2.60",
+      "mesa   2027-01-09         1            1  2.36",
+      "gato   2027-01-09         1            0  2.18  not gateau the French cake",
+      "perro  2027-01-22        15            3  2.50",
+    ]
+  })
+}
+
+test "a sheet that was sent before a crash keeps its numbers" with scenarios {
+  with_sheets("--cards 2 --new 2", () => {
+    simulate(() => { _ = run_command("run es --today 2027-01-07") })
+    sent = questions(7)
+    remove_file(sheet_path(7))
+
+    write_words("gato niño perro")
+    _ = run_command("sheets es --cards 1 --new 1")
+    expect run_command("run es --today 2027-01-07").exit_code == 0
+    again = questions(7)
+    expect sent.is_empty() or again.is_empty() or again == sent
+
+    sheet = if sent.is_empty() { again } else { sent }
+    expect sheet == ["(1) perro", "(2) niño"] or sheet == ["(1) gato"]
+    write_file("in", sheet_reply("a", 7, "1: 5"))
+    expect run_command("run es in --today 2027-01-08").stdout.lines()[0]
+      == "{sheet[0].trim_prefix("(1) ")}: grade 5, next due 2027-01-08"
   })
 }
