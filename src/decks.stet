@@ -15,7 +15,7 @@ pub data Card { id: Text, front: Text, back: Text }
 
 pub type Deck { pub readonly id: Text, pub readonly cards_by_id: Map<Text, Card> }
   // A reply's tag leads to the card that it was written for.
-  claim every id, card in @cards_by_id { card.id == id }
+  claim every id, card in @cards_by_id { card.id == id and id == card_id(@id, card.front) }
 
 pub data BadLine { line: Int, flaw: Flaw }
 
@@ -53,6 +53,8 @@ pub fn parse(deck_id: Str, text: Str) -> Deck {
 }
 
 pub fn Deck.find(self, front: Str) -> read Card? {
+  claim (result is not none) == any _, listed in @cards_by_id { listed.front == front }
+
   card = try @cards_by_id.get(card_id(@id, front))
   if card.front == front { card } else { none }
 }

@@ -63,6 +63,12 @@ pub fn read(text: Str) -> List<Numbered> {
 
   var numbered = List<Numbered>()
   for at, line in own {
+    invariant every done in 0..at {
+      if is_grade_line(own[done]) {
+        any given in numbered { is_read_at(given, own, done) }
+      }
+    }
+
     if is_grade_line(line) { numbered.push(read_one(line, own[at + 1..])) }
   }
 

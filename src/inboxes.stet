@@ -234,7 +234,11 @@ fn sheet_marks(numbered: [Numbered], fronts: [Text], deck: Deck) -> Map<Text, Ma
   claim if succeeds { follow_sheet(result, numbered, fronts, deck) }
 
   var marks = Map<Text, Mark>()
-  for given in numbered {
+  for at, given in numbered {
+    invariant every front, _ in marks {
+      any done in 0..at { fronts.get(numbered[done].number - 1) == front }
+    }
+
     if not 1 <= given.number <= fronts.size {
       fail BadNumber { number: "{given.number}", flaw: :not_on_sheet }
     }

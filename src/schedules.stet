@@ -50,12 +50,13 @@ pub type Schedule {
   claim every method except [apply, apply_all] { identical(@entries, old @entries) }
 
 spec fn is_within_reach(entries: Map<Text, Entry>, applied: Set<Text>) -> Bool {
-  limit = head_start + applied.size
-  every _, entry in entries {
-    entry.progress.repetitions <= limit
-      and entry.progress.ease.units <= 100 * limit
-      and entry.progress.interval_days <= calendar_days * limit
-  }
+  every _, entry in entries { is_within(entry, head_start + applied.size) }
+}
+
+spec fn is_within(entry: Entry, limit: Int) -> Bool {
+  entry.progress.repetitions <= limit
+    and entry.progress.ease.units <= 100 * limit
+    and entry.progress.interval_days <= calendar_days * limit
 }
 
 pub Schedule is Json { is_saved = true }
@@ -254,10 +255,28 @@ fn Schedule.apply(edit self, review: Review) -> Outcome {
   if @applied.has(review.message_id) { return :already_applied }
 
   var effects = Map<Text, Effect>()
-  for front, mark in review.marks { effects[front] = @effect(front, mark, review) }
+  for front, mark in review.marks {
+    invariant every done: Text {
+      if review.marks.get(done) is some(its_mark) and not _rest.has(done) {
+        effects.get(done) == @effect(done, its_mark, review)
+      } else {
+        not effects.has(done)
+      }
+    }
+
+    effects[front] = @effect(front, mark, review)
+  }
 
   @applied.add(review.message_id)
   for front, effect in effects {
+    invariant every done: Text {
+      if effects.get(done) is some(:rescheduled(entry)) and not _rest.has(done) {
+        @entries.get(done) == entry
+      } else {
+        @entries.get(done) == (old @entries).get(done)
+      }
+    }
+
     if effect is :rescheduled(entry) { @entries[front] = entry }
   }
 
@@ -278,6 +297,7 @@ fn Schedule.effect(self, front: Str, mark: Mark, review: Review) -> Effect {
     standing_of(entry) == graded(standing_of(@entries.get(front)), mark.answer, review)
   }
 
+  claim if result is :rescheduled(entry) { is_within(entry, head_start + @applied.size + 1) }
   claim if result is :rescheduled(entry) and @is_due(front, review.asked) {
     entry.progress == (@entries.get(front)?.progress else Progress.new()).after(grade)
   }

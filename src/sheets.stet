@@ -100,6 +100,8 @@ fn choose(deck: Deck, schedule: Schedule, limits: Limits, today: Date) -> Sheet 
 
   reviews = graded.first_items(limits.cards)
   new = ungraded.first_items(min(limits.new, limits.cards - reviews.size))
+  prove reviews.count(front => not schedule.entries.has(front)) == 0
+  prove every front in wanted { is_wanted(front, deck, schedule, today) }
   Sheet {
     fronts: reviews + new,
     new_count: new.size,
