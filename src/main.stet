@@ -154,6 +154,21 @@ fn write_sheet(folder: Path, edit contents: Contents, today: Date, now: Moment) 
   claim identical(contents.schedule.applied, before.applied)
   claim if before.sheet_days.has(today) { folders.save_flashcards never called }
 
+  claim before Sheet.write(numbered, _, _, _, day, _) {
+    day == today and last History.next_sheet returned chosen and chosen == numbered
+  }
+
+  // A sheet that's numbered now keeps to the saved limits.
+  claim if succeeds and result is some(written) and not (old contents).history.by_day.has(today) {
+    contents.sheet_limits is some(set) and sheets.is_within(written, set, before)
+  }
+
+  // Neither the sheet nor its cards will be written again today.
+  claim if succeeds and result is some(written) {
+    contents.schedule.sheet_days.has(today)
+      and every front in written.fronts { contents.schedule.last_written.get(front) == today }
+  }
+
   // A sheet reaches the outbox only once its own numbers have been saved.
   claim before folders.save_flashcards(_, messages) {
     last Sheet.write(numbered, _, _, _, day, _) returned message

@@ -55,6 +55,17 @@ pub fn History.next_sheet(
     not sheet.fronts.is_empty() and limits is some(set) and is_within(sheet, set, schedule)
   }
 
+  // A day that has had no sheet gets the one that was numbered, or else the cards that are chosen.
+  claim if not schedule.sheet_days.has(today) {
+    if (old @by_day).get(today) is some(numbered) {
+      result == numbered
+    } else if limits is some(set) and not choose(deck, schedule, set, today).fronts.is_empty() {
+      result == choose(deck, schedule, set, today)
+    } else {
+      result is none
+    }
+  }
+
   if schedule.sheet_days.has(today) { return none }
 
   // A run stopped after numbering this sheet, and the learner may have it already.
