@@ -2,7 +2,8 @@
 
 Spaced repetition by email. Each morning `vocab` writes the flashcards that are due as email
 messages. You reply to each with a grade from 0 to 5, save the replies to a mailbox file, and run it
-again to reschedule the cards with SM-2. It only reads and writes files, and sends nothing itself.
+again to reschedule the cards with SM-2. Or get one numbered sheet a day, and answer it with one
+reply. It only reads and writes files, and sends nothing itself.
 
 ## Running it
 `stet build` writes the program to tmp/main. Put it on your PATH as `vocab`.
@@ -27,7 +28,24 @@ that it hasn't written today. It exits with 0, with 1 if it skipped a message bu
 with 2 if it had to stop. `--today 2027-01-31` acts as if it were that day. Replies go to your own
 address, unless you give `init` another with `--from`.
 
-cards.csv is yours to edit. Your addresses are in settings.json, and your progress in schedule.json.
+cards.csv is yours to edit. Your addresses and limits are in settings.json, and your progress in
+schedule.json.
+
+## One sheet a day
+    vocab sheets spanish --cards 30 --new 10
+
+From then on, `run` writes one email a day in place of flashcards. It has up to 30 numbered cards:
+those that are due for review, longest overdue first, and then up to 10 new ones if there's room.
+`--cards` may be 1 to 500, and `--new` 0 to that. Reply with a line for each card that you grade:
+
+    1: 4
+    3: 2, not pero
+
+`3:2` and `3. 2` work too. Cards that you skip stay due, and you may reply more than once. If a
+number or a grade is wrong, the whole reply is reported and none of it is applied.
+
+`vocab sheets spanish --off` goes back to flashcards, and replies to both kinds always work. Keep
+sheets.json, which says which card had each number on each day.
 
 ## Limits
 - A note ends at the first blank or quoted line after the grade, so a note after a blank line is
@@ -35,6 +53,11 @@ cards.csv is yours to edit. Your addresses are in settings.json, and your progre
 - A sitting is known by its replies' dates. If your device's date is days slow, failing several
   copies of a card looks like failing it on several days, and each can lower its ease.
 - A space is enough between a grade and a note, so `5 minutes and I still forgot` is a 5.
+- In a reply to a sheet, a line such as `2 3` that lacks its colon is reported only if it's the
+  first line, or is directly below a grade or its note. After a blank line it passes for a
+  signature, and its card stays due.
+- Grades below a line that ends the new text aren't read, and their cards stay due. That may be a
+  rule of dashes, or a line of a note that has a date and ends with a colon.
 - Every message in a file counts, even a draft or one that's marked as deleted. Thunderbird keeps
   deleted messages in a folder's file until you compact it, so do that first.
 - An mbox file has to escape its "From " lines. If your mail program doesn't, a message that's
@@ -43,31 +66,38 @@ cards.csv is yours to edit. Your addresses are in settings.json, and your progre
 
 ## What's proved
 Reading a reply:
-- A grade comes from the first line of a reply's text that isn't blank or quoted with `>`, and never
-  from below an "On … wrote:" line, even one that's quoted, oddly spaced or has more text after
-  it. If that first line begins with an ASCII digit, that's the grade. Reading "Grade:" and other
-  scripts' digits is only tested.
+- A flashcard's grade comes from the first line of the reply that isn't blank or quoted with `>`,
+  and never from below an "On … wrote:" line, even one that's quoted, oddly spaced or has more text
+  after it. If that first line begins with an ASCII digit, that's the grade. Reading "Grade:" and
+  other scripts' digits is only tested.
 - A note is made from just what follows the grade on its line, and the lines directly below, up to
   the first blank or quoted line, or the end of the new text. Nothing further down reaches it.
   Joining their words is only tested.
 - A digit from 0 to 5 alone on the first line, with no other new text, is always understood.
+- In a reply to a sheet, each number gets the grade on its own line, which is never quoted with `>`
+  or below an "On … wrote:" line. Its note comes only from that line and those directly below it.
+  If the reply is understood, no grade line of its new text is left out. Telling a grade line from
+  other text, and reading its number, are only tested.
 - A file whose name ends in .eml is never split, and gives at most one review.
-- A message is passed over as a flashcard just if it has a flashcard's Message-ID, or is automatic
-  and has a flashcard's sender name and subject. Any other automatic mail, such as an out-of-office
-  reply, is refused.
-- A message that isn't a flashcard or already applied becomes either a review or a reported problem,
-  never both. It's a review just if it could be read, its card is in the deck, its flashcard's day
-  has come, and no other message is joined to it. The review has that reply's own grade, note and
+- A message is passed over just if it has a flashcard's or a sheet's Message-ID, or is automatic and
+  has the sender name and subject of one. Any other automatic mail, such as an out-of-office reply,
+  is refused.
+- A message that isn't passed over or already applied becomes either a review or a reported problem,
+  never both. It's a review just if it could be read, it fits the deck, the day of what it answers
+  has come, and no other message is joined to it. The review has that reply's own grades, notes and
   Message-ID.
+- A reply to a flashcard fits if its card is in the deck. A reply to a sheet fits if this deck saved
+  that day's sheet, and each number is on it and isn't repeated. Each grade then goes to the card
+  that was saved with its number, and counts just if that card is still in the deck.
 
 Those proofs don't cover splitting an mbox file, noticing joined messages, decoding the mail, or
-reading from its headers its Message-ID, date and card, whether it's automatic, and whether its id,
-sender and subject are a flashcard's. Trimming a line is proved to keep a `>` that's indented with
-spaces or tabs, and is otherwise only tested.
+reading from its headers its Message-ID, date and tag, whether it's automatic, and whether its id,
+sender and subject are a flashcard's or a sheet's. Trimming a line is proved to keep a `>` that's
+indented with spaces or tabs, and is otherwise only tested.
 
 Scheduling:
-- The schedule that a run saves is the one that it loaded, with each new review applied once, to its
-  own card, by SM-2's formulas. A card that no new reply answers keeps its progress.
+- The schedule that a run saves is the one that it loaded, with each new review applied once, to all
+  of its own cards, by SM-2's formulas. A card that no new reply grades keeps its progress.
 - A run applies its reviews in the order of the days that they count from. Collecting them from the
   files, and their order within a day, are only tested.
 - A card's ease is never under 1.3.
@@ -83,16 +113,26 @@ Scheduling:
   leaves the schedule as applying them once does.
 - An interval counts from the reply's local date, but never from before its flashcard's day or after
   today. An undated reply counts from today. Finding the time zone and today's date is only tested.
-- The due day that's printed is the first day on which the card is due, and a run's batch has just
-  the due cards that weren't last written on that day. So going back to a day with `--today` writes
-  its cards again. The emails' contents, and the words around the printed day, are only tested.
+- The due day that's printed is the first day on which the card is due. With sheets off, a run's
+  batch has just the due cards that weren't last written on that day. So going back to a day with
+  `--today` writes its cards again. The emails' contents, and the words around the printed day, are
+  only tested.
 - Applying replies can't overflow or panic, for any schedule that passes the check on reading, and
   its numbers stay within that check's limits.
 
+Writing a sheet:
+- A sheet is never empty, and never exceeds the two limits under which its cards were chosen.
+- The cards that are chosen are in the deck, are due, and weren't last written that day. Graded ones
+  come first, earliest due day first, and a card is left off only once a limit is reached. Which
+  cards are left off, the order of ties and the count of those waiting are only tested.
+- No sheet is written for a day that the schedule has one for.
+- A sheet goes to the outbox only after its numbers have been saved, and no run changes or drops
+  the numbers of a saved sheet. That the email shows those numbers is only tested.
+
 Saving:
-- `run` takes the folder's lock before it loads, and `init` before it saves. A run saves the
-  schedule only after its flashcards have been saved. Holding the lock, and what the disk then
-  holds, are only tested.
+- `run` and `sheets` take the folder's lock before they load, and `init` before it saves. A run
+  saves the schedule only after its flashcards have been saved, and marks a sheet as written only
+  after it has been saved. Holding the lock, and what the disk then holds, are only tested.
 
 ## What's only tested
 - That other good replies are accepted, which ones are too doubtful, and that problems are printed.
@@ -100,8 +140,12 @@ Saving:
   quotations, and marked signatures.
 - Reading CSV and mbox files, writing the emails, and keeping the schedule between runs. One test
   plays a learner for 120 days against a separate model, and another reads 100,000 replies.
-- That a second `run` or `init` finishes the work after a crash, a power cut or a disk error, and
-  that two at once take turns.
+- That none of a sheet's lines is a grade line, that grades are printed in the order typed, and that
+  a reply isn't cut short at a grade line that looks like an attribution. One test grades ten sheets
+  of 500 cards.
+- That a second `run`, `init` or `sheets` finishes the work after a crash, a power cut or a disk
+  error, and that two at once take turns. A sheet keeps its numbers even if the list and the limits
+  are edited in between.
 
 ## What's checked as it runs
 Saved files are checked as they're read. One that's malformed, or has a number that's out of range,
