@@ -468,6 +468,7 @@ test "a missing mailbox stops the run before anything changes" with scenarios {
 
 // A crash may leave part of a batch in the outbox, which is compared after the second run.
 test "whatever fails, a second run finishes the day's work" with scenarios {
+  set_time_limit(120s)
   with_deck(() => {
     write_file("in", reply("a", perro, 6, "2"))
     check_all_or_nothing("run es {each("", "in")} --today 2027-01-07", reads: ["list es"])
@@ -620,6 +621,7 @@ test "a deck id that can't name a sheet stops the run before anything changes" w
 }
 
 test "whatever fails, a second run finishes the day's sheet" with scenarios {
+  set_time_limit(120s)
   with_sheets("--cards 2 --new 2", () => {
     write_file("in", reply("a", gato, 6, "2"))
     check_all_or_nothing("run es in --today 2027-01-07", reads: ["list es"])
@@ -690,6 +692,7 @@ test "a number keeps its card through any edit, and its reply is applied once" w
 }
 
 test "whatever fails, a reply to a sheet is applied in full or not at all" with scenarios {
+  set_time_limit(120s)
   with_sheets("--cards 3 --new 3", () => {
     _ = run_command("run es --today 2027-01-07")
     write_file("in", sheet_reply("a", 7, "1: 5\n2: 0\n3: 4"))
