@@ -1,5 +1,12 @@
 # Notes
 
+## Open questions
+- Is a `<blockquote>` always a quotation? The ticket says to drop the tags and keep the text, which
+  would let a quoted digit be a grade, against rule 1. So its lines count as quoted, even if I only
+  meant to indent them.
+- Does a reply have plain text of its own if that part is empty, or is a footer below its HTML? For
+  now it does, so by rule 13 it's reported as before, and its HTML isn't read.
+
 ## Rules that must always hold
 1. My grade comes only from my reply's own new text. A digit in a quoted line, or below an
    "On … wrote:" line, is never read as a grade.
@@ -17,6 +24,9 @@
     edit my list or the limits, or a run crashes.
 11. No sheet exceeds the limits under which its cards were chosen.
 12. A reply to a sheet is applied once, in full, or not at all, and never from quoted text.
+13. A reply that has plain text is read from that alone, whatever its HTML says, even if the plain
+    text is unclear.
+14. No tag, comment, style or script ever gives a grade or reaches a note.
 
 ## Other rules
 Reading a reply:
@@ -34,13 +44,30 @@ Reading a reply:
   "Sent from my".
 - In other words and languages, such a line is one that has a date and an `<address>`, or either
   and a final colon, or that ends with a colon just above lines quoted with `>`.
-- A reply is reported if it has only HTML, has no Message-ID, is damaged, is automatic, or answers a
-  flashcard for a later day than today. So is mail that answers no card in the deck.
+- A reply is reported if it has neither plain text nor HTML, has no Message-ID, is damaged, is
+  automatic, or answers a flashcard for a later day than today. So is mail that answers no card in
+  the deck.
 - A reported reply isn't remembered, so it's reported on each run until it's mended or removed.
 - Only flashcards and sheets are passed over in silence. One whose Message-ID a mail service has
   replaced is known as automatic mail from "Flashcards" with a tag in its subject. A reply's sender
   isn't checked.
 - A reply's card or sheet is found by In-Reply-To, then References, then the tag in the subject.
+
+Reading a reply that has no plain text:
+- Its HTML body is turned into text, which is read as a plain reply is. A body that pictures split
+  into parts is read as one, with a line's end between them. An attached file is never read, and a
+  part with a file name counts as one.
+- `<br>` ends a line. The start and the end of a block, such as a `<div>`, a list item, a table row
+  or an `<hr>`, each end a line that has text on it. A `<p>` also has a blank line above and below.
+  A space separates a row's cells.
+- `<div><br></div>` is a blank line, and so is a line of only `&nbsp;`.
+- Line breaks and runs of spaces in the source are one space, except inside `<pre>`. As in a
+  browser, a line break straight after `<pre>` is dropped.
+- Other tags add nothing, not even a space. Nor do pictures, a link's address, or a list's own
+  bullets and numbers. References such as `&ntilde;` become their characters.
+- Comments, titles, styles and scripts aren't text. Nor is what's inside `<svg>`, `<template>`,
+  `<iframe>`, `<noframes>` or `<noembed>`. Styles aren't applied, so text that one hides is read.
+- Each line inside a `<blockquote>` counts as quoted with `>`. One that isn't closed runs to the end.
 
 Reading a reply to a sheet, whether sheets are on or off:
 - A grade line is a line of new text that begins with a number and then a colon, or a full stop and
