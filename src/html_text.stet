@@ -3,14 +3,15 @@
 import html
 
 // What an element does to the text in and around it.
-type Role = inline | line_break | cell | block | paragraph | preformatted | hidden
+type Role = inline | line_break | cell | block | paragraph | preformatted | quotation | hidden
 
 table role_of(name: Str) -> Role {
   "br"                                => :line_break
   "td" or "th"                        => :cell
   "p"                                 => :paragraph
   "pre"                               => :preformatted
-  "div" or "blockquote" or "hr" or "html" or "body" or "center" or "address" => :block
+  "blockquote"                        => :quotation
+  "div" or "hr" or "html" or "body" or "center" or "address" => :block
   "h1" or "h2" or "h3" or "h4" or "h5" or "h6" or "hgroup" => :block
   "ul" or "ol" or "li" or "dl" or "dt" or "dd" or "dir" or "menu" => :block
   "table" or "caption" or "thead" or "tbody" or "tfoot" or "tr" => :block
@@ -22,7 +23,8 @@ table role_of(name: Str) -> Role {
   else                                => :inline
 }
 
-// Lines may have spaces at their ends, and several blank ones may stand for one.
+// A quotation's lines are marked with ">". Lines may have spaces at their ends, and several blank
+// ones may stand for one.
 pub fn read(source: Str) -> Text {
   var page = Page {}
   for token in html.tokenizer(source) { page.add(token) }
@@ -34,6 +36,7 @@ type Page {
   lines: List<Text> = [],
   line: Text = "",  // The one that hasn't ended yet.
   is_in_paragraph: Bool = false,
+  quotation_depth: Size = 0,
   pre_depth: Size = 0,
   is_after_pre_tag: Bool = false,
 
@@ -68,6 +71,7 @@ fn Page.open(edit self, tag: html.Tag) {
   role = role_of(tag.name)
   @separate(role)
   if role is :paragraph { @is_in_paragraph = true }
+  if role is :quotation { @quotation_depth += 1 }
   if role is :preformatted { @pre_depth += 1 }
   if role is :hidden and has_contents(tag) {
     @hidden_name = tag.name
@@ -78,6 +82,7 @@ fn Page.open(edit self, tag: html.Tag) {
 fn Page.close(edit self, name: Str) {
   role = role_of(name)
   @separate(role)
+  if role is :quotation and @quotation_depth > 0 { @quotation_depth -= 1 }
   if role is :preformatted and @pre_depth > 0 { @pre_depth -= 1 }
 }
 
@@ -87,7 +92,7 @@ fn Page.separate(edit self, role: Role) {
     :inline | :hidden => {}
     :line_break => @end_line()
     :cell => @add_space()
-    :block | :paragraph | :preformatted => {
+    :block | :paragraph | :preformatted | :quotation => {
       @end_line_with_text()
 
       // `</p>` may be left out, so any block ends a paragraph.
@@ -117,4 +122,7 @@ fn Page.end_line_with_text(edit self) {
   if not @line.is_empty() { @end_line() }
 }
 
-fn Page.end_line(edit self) { @lines.push(replace(edit @line, "")) }
+fn Page.end_line(edit self) {
+  line = replace(edit @line, "")
+  @lines.push(if @quotation_depth > 0 { "> " + line } else { line })
+}

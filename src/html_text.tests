@@ -86,4 +86,62 @@ test "markup that's cut off isn't text" {
   expect read("4{each("<!-- 5", "<style>5", "<script>5", "<title>5", `<a href="5`, "<b 5")}") == "4"
 }
 
+test "every line of a blockquote is quoted" {
+  expect shown("4<BLOCKQUOTE type=cite>a<br>b<p>c</p><pre>d\ne</pre></blockquote>Ann")
+    == "4|> a|> b||> c||> d|> e|Ann"
+  expect shown("<blockquote>a<blockquote>b</blockquote>c</blockquote>4") == "> a|> b|> c|4"
+}
+
+test "a quotation lasts until its own end tag" {
+  expect shown("</blockquote>4<blockquote/>5") == "4|> 5"
+  false_end = each(
+    "<!-- </blockquote> -->",
+    "<style></blockquote></style>",
+    "<template></blockquote></template>",
+    `<a title="</blockquote>">`,
+    "</div></body></html>",
+  )
+
+  expect shown("<div><blockquote>{false_end}5") == "> 5"
+}
+
+// Each word is named for whether it may be read.
+type Node = word | line_feed | line_break | comment(List<Node>) | element(Element, List<Node>)
+
+type Element = div | p | pre | li | td | b | blockquote | style | script | title
+
+fn source_of(nodes: [Node], word: Str) -> Text {
+  nodes
+    .map(node => match node {
+      :word => " {word} "
+      :line_feed => "\n"
+      :line_break => "<br>"
+      :comment(inner) => "<!-- {raw_source_of(inner, "--")} -->"
+      :element(element, inner) => {
+        name = element.name
+        contents = match element {
+          :style | :script | :title => raw_source_of(inner, name)
+          :blockquote => source_of(inner, if word == "own" { "quoted" } else { word })
+          else => source_of(inner, word)
+        }
+
+        "<{name} class=hidden>{contents}</{name}>"
+      }
+    })
+    .join("")
+}
+
+// These can't be nested, so the inner ones are spoiled.
+fn raw_source_of(nodes: [Node], ending: Str) -> Text {
+  source_of(nodes, "hidden").replace(ending, "hidden")
+}
+
+test "however elements are nested, new text is just the learner's words" (nodes: List<Node>) {
+  source = source_of(nodes, "own")
+  text = read(source)
+  own = quoting.own_text(text).lines.join(" ")
+  expect own.words().all(word => word == "own") and own.count("own") == source.count("own")
+  expect not text.contains("hidden") and text.count("quoted") == source.count("quoted")
+}
+
 test "no source causes a panic" (source: Text) { _ = read(source) }
