@@ -6,6 +6,7 @@ import extra/mime
 import ./answers { Answer }
 import ./flashcards { Tag }
 import ./grade_lines { Numbered }
+import ./html_text
 
 // `asked` is the day of what it answers. `sent` is none if the reply has no readable Date.
 pub data Reply { message_id: Text, asked: Date, sent: Moment?, content: Content }
@@ -26,7 +27,7 @@ pub table Unreadable | message: Str {
 pub fn read(bytes: [u8]) -> Reply? {
   spec parsed = mime.parse(bytes, mime.Limits {})
 
-  // The answer is read from the plain text of an undamaged message, and is never made up.
+  // The answer is read from the text of an undamaged message, and is never made up.
   claim if succeeds and result is some(reply) {
     parsed.1.is_empty()
       and reply.message_id == message_id(parsed.0.headers)
@@ -34,9 +35,9 @@ pub fn read(bytes: [u8]) -> Reply? {
       and reply.asked == found.day
       and match reply.content {
         :card(card_id, answer) =>
-          found.topic == :card(card_id) and answer == answers.read(plain_text(parsed.0))
+          found.topic == :card(card_id) and answer == answers.read(body_text(parsed.0))
         :sheet(deck_id, numbered) =>
-          found.topic == :sheet(deck_id) and numbered == grade_lines.read(plain_text(parsed.0))
+          found.topic == :sheet(deck_id) and numbered == grade_lines.read(body_text(parsed.0))
       }
   }
 
@@ -64,8 +65,8 @@ pub fn read(bytes: [u8]) -> Reply? {
     asked: tag.day,
     sent: sent_at(headers),
     content: match tag.topic {
-      :card(card_id) => :card(card_id, answers.read(plain_text(message)))
-      :sheet(deck_id) => :sheet(deck_id, grade_lines.read(plain_text(message)))
+      :card(card_id) => :card(card_id, answers.read(body_text(message)))
+      :sheet(deck_id) => :sheet(deck_id, grade_lines.read(body_text(message)))
     },
   }
 }
@@ -127,18 +128,59 @@ fn sent_at(headers: mime.Headers) -> Moment? {
   zone.parse_email_date(try headers.get_text("date"))?.moment()
 }
 
+// HTML is a last resort, and is never a second opinion on plain text that's unclear.
+fn body_text(message: mime.Part) -> Text {
+  parts = message.body_parts("text/plain")
+  if parts.any(is_plain_text) { plain_text(parts) } else { html_text.read(html_source(message)) }
+}
+
+fn is_plain_text(part: mime.Part) -> Bool {
+  part.headers.content_type() == "text/plain" and part.headers.file_name() is none
+}
+
 // The parts are read as one text, since a quotation can begin in one and go on in the next. For the
 // same reason, nothing is read after a part that's left out.
-fn plain_text(message: mime.Part) -> Text {
+fn plain_text(parts: [mime.Part]) -> Text {
   var texts = List<Text>()
-  for part in message.body_parts("text/plain") {
-    if part.headers.content_type() != "text/plain" or part.headers.file_name() is not none { break }
-
-    // A damaged encoding could lose a ">", whereas a wrong charset only garbles a note's accents.
-    _ = part.decoded_body_strict() catch _ { fail Unreadable.damaged }
-    texts.push(part.text_lossy())
+  for part in parts {
+    if not is_plain_text(part) { break }
+    texts.push(decoded(part))
   }
 
   if texts.is_empty() { fail Unreadable.no_plain_text }
   texts.join("\n")
+}
+
+// Pictures may split the body into parts, which are read as one. An empty block between them ends a
+// line without adding a blank one.
+fn html_source(message: mime.Part) -> Text {
+  var sources = List<Text>()
+  for part in message.body_parts("text/html") {
+    if part.headers.content_type() == "text/html" and not is_attached(part, message) {
+      sources.push(decoded(part))
+    }
+  }
+
+  if sources.is_empty() { fail Unreadable.no_plain_text }
+  sources.join("<div></div>")
+}
+
+// Whether a part is a file, or is inside one such as a saved web page.
+fn is_attached(part: mime.Part, within: mime.Part) -> Bool {
+  is_file(within.headers) or within.parts.any(inner => {
+    inner.start <= part.start and part.end <= inner.end and is_attached(part, inner)
+  })
+}
+
+// `file_name` would miss a name that can't be decoded.
+fn is_file(headers: mime.Headers) -> Bool {
+  params = headers.params("content-disposition") + headers.params("content-type")
+  (headers.get("content-disposition") else []).lower_ascii().starts_with("attachment")
+    or params.any(((name, _)) => name.cut('*').0 is "filename" | "name")
+}
+
+// A damaged encoding could lose a ">", whereas a wrong charset only garbles a note's accents.
+fn decoded(part: mime.Part) -> Text {
+  _ = part.decoded_body_strict() catch _ { fail Unreadable.damaged }
+  part.text_lossy()
 }

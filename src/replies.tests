@@ -15,10 +15,16 @@ fn card_of(extra_fields: Str) -> Text? {
   id
 }
 
-fn multipart(kind: Str, parts: [Str]) -> Text {
-  body = parts.map(part => "--b\n{part}\n").join("")
-  "{fields}Content-Type: multipart/{kind}; boundary=b\n\n{body}--b--\n"
+fn multipart(kind: Str, parts: [Str]) -> Text { fields + nested(kind, "b", parts) }
+
+fn nested(kind: Str, boundary: Str, parts: [Str]) -> Text {
+  body = parts.map(part => "--{boundary}\n{part}\n").join("")
+  "Content-Type: multipart/{kind}; boundary={boundary}\n\n{body}--{boundary}--\n"
 }
+
+fn html_part(source: Str) -> Text { "Content-Type: text/html\n\n{source}" }
+
+const picture = "Content-Type: image/gif\nContent-ID: <logo>\n\nGIF89a"
 
 test "a plain reply is read" {
   thursday = time.Date.of(2027, 1, 7) else panic("that's a date")
@@ -49,14 +55,104 @@ test "text is decoded before quotations are looked for" {
   expect answer_of("{fields}Content-Transfer-Encoding: base64\n\n{encoded}\n")?.grade == 2
 }
 
-test "HTML and attachments aren't read" {
+test "HTML and attachments aren't read if there's plain text" {
   html = "Content-Type: text/html\n\n5"
   file = "Content-Disposition: {each("inline", "attachment")}; filename=old.txt\n\n5"
   attached = "Content-Type: message/rfc822\n\nSubject: old\n\n5"
   expect answer_of(multipart("alternative", ["\n1", html])) == Answer { grade: 1, note: "" }
   expect read(multipart("mixed", ["\n> quoted", file, attached])) fails answers.Unclear.no_own_text
-  expect read("{fields}{html}") fails Unreadable.no_plain_text
   expect read(multipart("mixed", [html, "\n5"])) fails Unreadable.no_plain_text
+}
+
+test "HTML makes no difference to plain text, however unclear that is" {
+  html = each(html_part("5"), "Content-Transfer-Encoding: base64\n" + html_part("NAo*!N"))
+  plain = "Content-Type: text/plain\n\n"
+  kind = each("alternative", "mixed")
+  expect answer_of(multipart(kind, ["{plain}1", html])) == Answer { grade: 1, note: "" }
+  expect read(multipart(kind, ["{plain}five", html])) fails answers.Unclear.no_grade
+  expect read(multipart(kind, [plain + each("", "> 4"), html])) fails answers.Unclear.no_own_text
+  expect read(multipart(kind, [
+    "Content-Transfer-Encoding: base64\n\nNAo*!N",
+    html,
+  ])) fails Unreadable.damaged
+  expect answer_of(multipart("alternative", [html, "{plain}1"]))?.grade == 1
+}
+
+test "HTML is read if there's no plain text, whatever comes with it" {
+  html = html_part("<div><b>4</b>, ni&ntilde;o</div>")
+  disposition = "Content-Disposition: {each("inline", "attachment")}; filename=old\n"
+  other = each(
+    picture,
+    "{disposition}\n5",
+    disposition + html_part("5"),
+    "Content-Type: message/rfc822\n\nSubject: old\n\n5",
+  )
+
+  message = each(
+    fields + html,
+    multipart("alternative", [html]),
+    multipart("related", [html, other]),
+    multipart("mixed", [other, html]),
+    multipart("mixed", [nested("related", "c", [html, picture]), other]),
+  )
+
+  expect answer_of(message) == Answer { grade: 4, note: "niño" }
+}
+
+test "an attached HTML file is never read" {
+  disposition = each("attachment", "Attachment; filename=a", "inline; filename*=unknown''a")
+  file = each(
+    "Content-Disposition: {disposition}\n" + html_part("5"),
+    "Content-Disposition: {disposition}\n" + nested("related", "c", [html_part("5")]),
+    "Content-Type: text/html; name=a.html\n\n5",
+    "Content-Type: message/rfc822\n\n" + html_part("5"),
+  )
+
+  expect read(each(fields + file, multipart("mixed", [
+    picture,
+    file,
+  ]))) fails Unreadable.no_plain_text
+  expect answer_of(multipart("mixed", [html_part("1"), file])) == Answer { grade: 1, note: "" }
+}
+
+test "HTML is decoded before its tags are looked for" {
+  latin = "Content-Type: text/html; charset=iso-8859-1\n"
+  encoding = "Content-Transfer-Encoding: quoted-printable\n\n"
+  expect answer_of("{fields}{latin}{encoding}=3Cblock=\nquote>5</blockquote>3 ni=F1o")
+    == Answer { grade: 3, note: "niño" }
+  expect read(
+    "{fields}{latin}Content-Transfer-Encoding: base64\n\nNAo*!N\n"
+  ) fails Unreadable.damaged
+}
+
+test "HTML that a picture splits is read as one text" {
+  expect answer_of(multipart("mixed", [html_part("4"), picture, html_part("easy")]))
+    == Answer { grade: 4, note: "easy" }
+
+  start = each("<blockquote>", "On Monday, Ann wrote:", "<!--", "<style>")
+  expect read(multipart("mixed", [
+    html_part(start),
+    picture,
+    html_part("5"),
+  ])) fails answers.Unclear.no_own_text
+}
+
+test "what's quoted in HTML gives no grade and no note" {
+  quotation = each(
+    "<blockquote>5</blockquote>",
+    "<div>&gt; 5</div>",
+    "<div>On Monday,\n<b>Ann</b>&nbsp;wrote:</div>5",
+    "<blockquote type=cite>On Monday, Ann wrote:<br></blockquote>5",
+    "<div>5 Jan, Ann wrote:</div><blockquote>5</blockquote>",
+    "<hr><div><b>From:</b> Ann<br>\n<b>Sent:</b> Monday</div><div>5</div>",
+  )
+
+  expect read(fields + html_part(quotation)) fails answers.Unclear.no_own_text
+  expect answer_of(fields + html_part("2{quotation}Ann")) == Answer { grade: 2, note: "" }
+
+  to_sheet = fields.replace("aaaa", "sheet-test")
+  expect read(to_sheet + html_part("1: 2" + quotation.replace("5<", "2: 5<")))?.content
+    == :sheet("test", [Numbered { number: 1, answer: Answer { grade: 2, note: "" } }])
 }
 
 test "a quotation goes on into the next part" {
