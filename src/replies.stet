@@ -83,19 +83,21 @@ pub fn has_joined_message(bytes: [u8]) -> Bool {
   }
 
   earlier = Set.of(ids_in(message.headers, "in-reply-to") + ids_in(message.headers, "references"))
-  copied_ids(tail).any(id => not earlier.has(id))
+  copied_ids(tail, message.headers.content_type() == "text/html").any(id => not earlier.has(id))
 }
 
 // The ids of the Message-ID fields in a text. A field may be folded onto the next line.
-fn copied_ids(text: [u8]) -> List<Text> {
+fn copied_ids(text: [u8], is_html: Bool) -> List<Text> {
   field = "message-id:"
   var ids = List<Text>(), rest = text
   while rest.cut('\n') is (line, some(after)) {
     rest = after
     if not line.first_items(field.size).equals_no_case_ascii(field) { continue }
-    if mime.parse_message_ids(concat([line, after.cut('\n').0])).first() is some(id) {
-      ids.push(id)
-    }
+    unfolded = concat([line, after.cut('\n').0])
+
+    // In a field that's part of the HTML, the next tag would pass for the id.
+    if is_html and unfolded[field.size..].trim_start().starts_with("&lt;") { continue }
+    if mime.parse_message_ids(unfolded).first() is some(id) { ids.push(id) }
   }
 
   ids

@@ -171,6 +171,13 @@ test "a quoted or attached message isn't a joined one" {
   expect has_joined_message(multipart("mixed", ["\n4", attached]) + "Message-ID: <r2@x>\n\n5")
 }
 
+test "a header that's copied into HTML isn't a joined message" {
+  copied = "Message-ID:{each(" ", "\n ")}&lt;vocab-2027-01-07-aaaa@example.com&gt;<br>\n"
+  message = fields + html_part("4<blockquote>From: Ann<br>\n{copied}</blockquote>\n")
+  expect not has_joined_message(message)
+  expect has_joined_message(message + "Message-ID: <r2@x>\n\n5")
+}
+
 test "a damaged reply is refused" {
   expect read("{fields}Content-Transfer-Encoding: base64\n\nNAo*!N\n") fails Unreadable.damaged
   expect read(multipart("mixed", ["\n4"]).trim_suffix("--b--\n")) fails Unreadable.damaged
