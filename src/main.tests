@@ -830,3 +830,137 @@ test "a sheet that was sent before a crash keeps its numbers" with scenarios {
       == "{sheet[0].trim_prefix("(1) ")}: grade 5, next due 2027-01-08"
   })
 }
+
+// `form` is the message's Content- fields, a blank line and its body.
+fn mime_reply(minute: Int, topic: Str, form: Str) -> Text {
+  """
+    From ann@example.org
+    Message-ID: <m{minute}@example.org>
+    In-Reply-To: <vocab-2027-01-07-{topic}@example.org>
+    Date: Thu, 7 Jan 2027 12:{minute.zero_pad(2)}:00 +0000
+    Subject: Re: a card
+    {form}
+
+
+    """
+}
+
+fn html(source: Str) -> Text { "Content-Type: text/html; charset=utf-8\n\n{source}" }
+
+fn multipart(kind: Str, parts: [Str]) -> Text {
+  "Content-Type: multipart/{kind}; boundary=b\n\n{parts.map(part => "--b\n{part}\n").join("")}--b--"
+}
+
+const html_attribution = "<div>On Thu, Jan 7, 2027 at 8:00 AM Flashcards &lt;"
+  + `<a href="mailto:a@example.org">a@example.org</a>&gt; wrote:<br></div>`
+
+test "HTML replies to flashcards are applied, once" with scenarios {
+  with_deck(() => {
+    write_words("perro gato casa mesa")
+    page = "<html><head><title>5</title><style>p \{ margin: 0 }</style></head>\n"
+      + "<body><div><b>4</b>, ni&ntilde;o &amp;\n   ni&#241;<i>a</i></div><div><br></div>"
+      + "<div>Ann Lee</div><br>{html_attribution}<blockquote>Question: perro</blockquote>"
+      + "</body></html>"
+    linked = `3<br>not <a href="https://example.org/5">caza</a><br>&nbsp;<br>Ann Lee`
+    base64 = "Content-Transfer-Encoding: base64\n\n"
+    with_picture = multipart("related", [
+      "Content-Type: text/html; charset=iso-8859-1\n{base64}"
+        + "PGRpdj41LCBm4WNpbDxpbWcgc3JjPSJjaWQ6bG9nbyIgYWx0PSIxIj48L2Rpdj4=",
+      "Content-Type: image/gif\nContent-ID: <logo>\n{base64}R0lGODlh",
+    ])
+
+    write_file(
+      "in",
+      mime_reply(1, perro, html(page))
+        + mime_reply(2, gato, html("<!-- 5 --><script>5</script><p>2</p><p>Ann Lee</p>"))
+        + mime_reply(3, casa, html(linked))
+        + mime_reply(4, mesa, with_picture),
+    )
+    expect_run("in --today 2027-01-07", [
+      "perro: grade 4, next due 2027-01-08",
+      "gato: grade 2, next due 2027-01-08",
+      "casa: grade 3, next due 2027-01-08",
+      "mesa: grade 5, next due 2027-01-08",
+      "Replies: 4 new, 0 seen before, 0 not understood.",
+      "Wrote 0 flashcards for 2027-01-07.",
+    ])
+
+    expect run_command("list es").stdout.lines()[1..] == [
+      "perro  2027-01-08         1            1  2.50  niño & niña",
+      "gato   2027-01-08         1            0  2.18",
+      "casa   2027-01-08         1            1  2.36  not caza",
+      "mesa   2027-01-08         1            1  2.60  fácil",
+    ]
+
+    expect_run("in --today 2027-01-07", [
+      "Replies: 0 new, 4 seen before, 0 not understood.",
+      "Wrote 0 flashcards for 2027-01-07.",
+    ])
+  })
+}
+
+test "HTML replies to a sheet are applied" with scenarios {
+  with_sheets("--cards 9 --new 9", () => {
+    write_words("perro gato casa mesa")
+    expect_run("--today 2027-01-07", [
+      "Wrote a sheet for 2027-01-07: 0 to review, 4 new, 0 waiting.",
+    ])
+
+    page = "<div>1: 4</div>\n<div>\n  <div>2:&nbsp;1, not <b>pato</b></div>\n</div>\n"
+      + "<div>or gota</div><div><br></div>{html_attribution}"
+      + "<blockquote>(1) perro<br>(2) gato</blockquote>"
+    write_file(
+      "in",
+      mime_reply(1, "sheet-test", html(page))
+        + mime_reply(2, "sheet-test", html("<pre>4: 5\n3: 3, slow</pre>")),
+    )
+    expect_run("in --today 2027-01-07", [
+      "perro: grade 4, next due 2027-01-08",
+      "gato: grade 1, next due 2027-01-08",
+      "mesa: grade 5, next due 2027-01-08",
+      "casa: grade 3, next due 2027-01-08",
+      "Replies: 2 new, 0 seen before, 0 not understood.",
+      "Wrote no sheet for 2027-01-07.",
+    ])
+
+    expect run_command("list es").stdout.lines()[1..] == [
+      "perro  2027-01-08         1            1  2.50",
+      "gato   2027-01-08         1            0  1.96  not pato or gota",
+      "casa   2027-01-08         1            1  2.36  slow",
+      "mesa   2027-01-08         1            1  2.60",
+    ]
+  })
+}
+
+test "plain text outranks HTML, and unclear or attached HTML is reported" with scenarios {
+  with_deck(() => {
+    write_words("perro gato casa mesa")
+    plain = "Content-Type: text/plain\n\n"
+    attached = "Content-Disposition: attachment; filename=page.html\n" + html("<p>5</p>")
+    write_file(
+      "in",
+      mime_reply(1, perro, multipart("alternative", ["{plain}2", html("<p>5</p>")]))
+        + mime_reply(2, gato, multipart("alternative", ["{plain}five", html("<p>5</p>")]))
+        + mime_reply(3, casa, multipart("mixed", [attached]))
+        + mime_reply(4, mesa, html("<div>4<span>.5</span></div>"))
+        + mime_reply(5, mesa, html("<div>4</div><div>2</div>"))
+        + mime_reply(6, mesa, html("<style>\n4\n</style><div><br></div>")),
+    )
+
+    result = run_command("run es in --today 2027-01-07")
+    expect result.exit_code == 1
+      and result.stdout.lines() == [
+        "perro: grade 2, next due 2027-01-08",
+        "Replies: 1 new, 0 seen before, 5 not understood.",
+        "Wrote 3 flashcards for 2027-01-07.",
+      ]
+
+    expect result.stderr.lines().map(line => line.cut_text("\": ").1 else line) == [
+      "its new text doesn't begin with a grade from 0 to 5",
+      "it has no plain text, so set your mail program to send that too",
+      "it seems to give more than one grade",
+      "it seems to give more than one grade",
+      "it has no new text above the quoted message",
+    ]
+  })
+}
