@@ -3,11 +3,13 @@
 
 Python's own libraries read the flashcards and write the mailbox, and the schedule is compared with
 a plain SM-2 in exact fractions. Every reply quotes a different grade from its own. A flashcard may
-be left for a later day, and then answered along with its other copies.
+be left for a later day, and then answered along with its other copies. Some replies come
+only as HTML.
 """
 import email
 import email.message
 import email.policy
+import html
 import mailbox
 import math
 import os
@@ -75,6 +77,15 @@ def take_flashcards():
     return flashcards
 
 
+def as_html(text):
+    layout = rng.choice(["<div>{}</div>\n", "<span>{}</span><br>\n", "<pre>{}</pre>"])
+    page = "<title>1</title><style>\n2\n</style><!-- 3 -->"
+    for line in text.splitlines():
+        shown = layout.format(html.escape(line.removeprefix(">")).strip() or "&nbsp;")
+        page += f"<blockquote>{shown}</blockquote>" if line.startswith(">") else shown
+    return page
+
+
 def reply_to(flashcard, text, old_grade, day):
     reply = email.message.EmailMessage()
     reply["Message-ID"] = f"<{rng.getrandbits(64)}@example.org>"
@@ -83,12 +94,18 @@ def reply_to(flashcard, text, old_grade, day):
     if rng.random() < 0.7:
         reply["In-Reply-To"] = flashcard["Message-ID"]
     quotation = rng.choice(QUOTATIONS).format(old=old_grade, card=flashcard["Subject"])
+    body = f"{text}\n\n{quotation}\n"
+    is_html = rng.random() < 0.3
     reply.set_content(
-        f"{text}\n\n{quotation}\n",
+        as_html(body) if is_html else body,
+        subtype="html" if is_html else "plain",
         charset=rng.choice(["utf-8", "gb18030"]),
         cte=rng.choice(["quoted-printable", "base64"]),
     )
-    if rng.random() < 0.5:
+    has_second_part = rng.random() < 0.5
+    if has_second_part and is_html:
+        reply.add_related(b"GIF89a", "image", "gif", cid="<logo>")
+    elif has_second_part:
         reply.add_alternative(f"<blockquote>{old_grade}</blockquote>", subtype="html")
     return reply
 
