@@ -45,7 +45,51 @@ type Page {
   hidden_depth: Size = 0,
 }
 
+// Whether `written` has nothing more than `source` but spaces and a quotation's mark.
+spec fn adds_no_text(written: Str, source: Str) -> Bool {
+  written == source or written == source + " " or written == "> " + source
+}
+
 fn Page.add(edit self, token: html.Token) {
+  spec done = (old @lines).size
+  claim (old @lines).is_prefix_of(@lines)
+
+  // A tag or a comment may end the line or add a space, but never adds text.
+  claim if token is not :text(_) {
+    every line in @lines[done..] + [@line] { line.is_empty() or adds_no_text(line, old @line) }
+  }
+
+  // Nothing at all is added from the start of a title, a style or a script until an end tag of the
+  // same name.
+  claim if old @hidden_depth == 0
+      and token is :start(hiding)
+      and hiding.name is "title" | "style" | "script"
+      and not (hiding.foreign and hiding.is_self_closing) {
+    @hidden_depth > 0 and @hidden_name == hiding.name
+  }
+
+  claim if old @hidden_depth > 0 {
+    @lines.size == done
+      and @line == old @line
+      and @hidden_name == old @hidden_name
+      and (@hidden_depth > 0 or token == :end(@hidden_name))
+  }
+
+  // Text in a blockquote only ever ends up on a quoted line.
+  claim if old @hidden_depth == 0 and token is :start(quote) and quote.name == "blockquote" {
+    @quotation_depth == old @quotation_depth + 1
+  }
+
+  claim if old @quotation_depth > 0 {
+    every line in @lines[done..] { line.is_empty() or line.starts_with(">") }
+  }
+
+  claim if @quotation_depth < old @quotation_depth {
+    token == :end("blockquote")
+      and @quotation_depth == old @quotation_depth - 1
+      and @line.is_empty()
+  }
+
   if @hidden_depth > 0 { return @skip(token) }
   match token {
     :start(tag) => @open(tag)

@@ -132,6 +132,13 @@ fn sent_at(headers: mime.Headers) -> Moment? {
 
 // HTML is a last resort, and is never a second opinion on plain text that's unclear.
 fn body_text(message: mime.Part) -> Text {
+  spec has_plain_text = any part in message.body_parts("text/plain") {
+    part.headers.content_type() == "text/plain" and part.headers.file_name() is none
+  }
+
+  claim if has_plain_text { html_text.read never called }
+  claim if has_plain_text and succeeds { result == plain_text(message.body_parts("text/plain")) }
+
   parts = message.body_parts("text/plain")
   if parts.any(is_plain_text) { plain_text(parts) } else { html_text.read(html_source(message)) }
 }
