@@ -28,6 +28,9 @@ that it hasn't written today. It exits with 0, with 1 if it skipped a message bu
 with 2 if it had to stop. `--today 2027-01-31` acts as if it were that day. Replies go to your own
 address, unless you give `init` another with `--from`.
 
+A reply that has no plain text is read from its HTML, by the same rules. An attached file is never
+read.
+
 cards.csv is yours to edit. Your addresses and limits are in settings.json, and your progress in
 schedule.json.
 
@@ -58,6 +61,11 @@ sheets.json, which says which card had each number on each day.
   signature, and its card stays due.
 - Grades below a line that ends the new text aren't read, and their cards stay due. That may be a
   rule of dashes, or a line of a note that has a date and ends with a colon.
+- In an HTML reply, a `<blockquote>` counts as quoted, even if your webmail uses one to indent. Any
+  other quotation has to be marked as in plain text, such as by an "On … wrote:" line. An `<hr>`
+  doesn't mark one.
+- A `<p>` has a blank line below it, so if your webmail makes one of each line, keep a note on its
+  grade's line.
 - Every message in a file counts, even a draft or one that's marked as deleted. Thunderbird keeps
   deleted messages in a folder's file until you compact it, so do that first.
 - An mbox file has to escape its "From " lines. If your mail program doesn't, a message that's
@@ -89,6 +97,12 @@ Reading a reply:
 - A reply to a flashcard fits if its card is in the deck. A reply to a sheet fits if this deck saved
   that day's sheet, and each number is on it and isn't repeated. Each grade then goes to the card
   that was saved with its number, and counts just if that card is still in the deck.
+- A reply that has a plain text part is never read from its HTML. For one that's read from its HTML,
+  the rules above are about the text that's made from it.
+- At each step of making that text, a tag or a comment adds no words. Nothing is added from the
+  start of a title, a style or a script until an end tag of the same name. Each line that ends
+  inside a `<blockquote>` is blank or quoted with `>`, and only its end tag closes it. Splitting the
+  HTML into tags and text, where lines end, and that no text is lost are only tested.
 
 Those proofs don't cover splitting an mbox file, noticing joined messages, decoding the mail, or
 reading from its headers its Message-ID, date and tag, whether it's automatic, and whether its id,
@@ -138,6 +152,7 @@ Saving:
 - That other good replies are accepted, which ones are too doubtful, and that problems are printed.
 - What else ends the new text: a wrapped "On … wrote:" line, other wordings and languages, Outlook's
   quotations, and marked signatures.
+- Finding a reply's HTML body, and leaving out attached files.
 - Reading CSV and mbox files, writing the emails, and keeping the schedule between runs. One test
   plays a learner for 120 days against a separate model, and another reads 100,000 replies.
 - That none of a sheet's lines is a grade line, that grades are printed in the order typed, and that
