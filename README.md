@@ -73,46 +73,53 @@ sheets.json, which says which card had each number on each day.
   `>From ` line can also end up in a note. Saving replies as .eml files avoids both.
 
 ## What's proved
-Reading a reply:
-- A flashcard's grade comes from the first line of the reply that isn't blank or quoted with `>`,
-  and never from below an "On … wrote:" line, even one that's quoted, oddly spaced or has more text
-  after it. If that first line begins with an ASCII digit, that's the grade. Reading "Grade:" and
-  other scripts' digits is only tested.
+Reading a reply's text:
+- A flashcard's grade comes from the first line that isn't blank or quoted with `>`, and never from
+  below an "On … wrote:" line, even one that's quoted, oddly spaced or has more text after it. If
+  that first line begins with an ASCII digit, that's the grade. Reading "Grade:" and other scripts'
+  digits is only tested.
 - A note is made from just what follows the grade on its line, and the lines directly below, up to
-  the first blank or quoted line, or the end of the new text. Nothing further down reaches it.
-  Joining their words is only tested.
-- A digit from 0 to 5 alone on the first line, with no other new text, is always understood.
+  the first blank or quoted line, or the end of the new text. Joining their words is only tested.
+- In a reply to a flashcard, a digit from 0 to 5 alone on the first line, with no other new text, is
+  always read as that grade. That the email around it is accepted is only tested.
 - In a reply to a sheet, each number gets the grade on its own line, which is never quoted with `>`
   or below an "On … wrote:" line. Its note comes only from that line and those directly below it.
   If the reply is understood, no grade line of its new text is left out. Telling a grade line from
   other text, and reading its number, are only tested.
-- A file whose name ends in .eml is never split, and gives at most one review.
+
+Those proofs know two signs of a quotation: a `>`, which may be indented with spaces or tabs, and an
+"On … wrote:" that's all on one line. Other signs are only tested. So are trimming lines, and that
+the new text doesn't end too soon.
+
+Reading HTML:
+- HTML is turned into text only if the reply has no plain text part. The rules above then apply to
+  that text. That a reply with both is read from its plain parts alone is only tested.
+- A tag or a comment adds no words, and nothing inside a title, a style or a script is added. Each
+  line inside a `<blockquote>` is blank or quoted with `>`, up to its end tag. That's proved for
+  handling one tag or piece of text at a time. Splitting the HTML into those, putting the whole text
+  together, and where its lines end are only tested.
+
+Sorting the mail:
+- A file whose name ends in .eml is never split, and gives at most one reply.
 - A message is passed over just if it has a flashcard's or a sheet's Message-ID, or is automatic and
   has the sender name and subject of one. Any other automatic mail, such as an out-of-office reply,
   is refused.
-- A message that isn't passed over or already applied becomes either a review or a reported problem,
-  never both. It's a review just if it could be read, it fits the deck, the day of what it answers
-  has come, and no other message is joined to it. The review has that reply's own grades, notes and
-  Message-ID.
+- A message that isn't passed over or already applied is either accepted or reported, never both.
+  It's accepted just if it could be read, it fits the deck, the day of what it answers has come, and
+  no other message is joined to it. It keeps its own grades, notes and Message-ID.
 - A reply to a flashcard fits if its card is in the deck. A reply to a sheet fits if this deck saved
   that day's sheet, and each number is on it and isn't repeated. Each grade then goes to the card
   that was saved with its number, and counts just if that card is still in the deck.
-- A reply that has a plain text part is never read from its HTML. For one that's read from its HTML,
-  the rules above are about the text that's made from it.
-- At each step of making that text, a tag or a comment adds no words. Nothing is added from the
-  start of a title, a style or a script until an end tag of the same name. Each line that ends
-  inside a `<blockquote>` is blank or quoted with `>`, and only its end tag closes it. Splitting the
-  HTML into tags and text, where lines end, and that no text is lost are only tested.
 
 Those proofs don't cover splitting an mbox file, noticing joined messages, decoding the mail, or
-reading from its headers its Message-ID, date and tag, whether it's automatic, and whether its id,
-sender and subject are a flashcard's or a sheet's. Trimming a line is proved to keep a `>` that's
-indented with spaces or tabs, and is otherwise only tested.
+telling its body from its attachments. Nor do they cover reading its headers: its Message-ID, date,
+sender and subject, what it answers, and whether it's automatic.
 
 Scheduling:
-- The schedule that a run saves is the one that it loaded, with each new review applied once, to all
-  of its own cards, by SM-2's formulas. A card that no new reply grades keeps its progress.
-- A run applies its reviews in the order of the days that they count from. Collecting them from the
+- The schedule that a run saves is the one that it loaded, with each newly accepted reply applied
+  once, to all of its own cards, by SM-2's formulas. A card that no new reply grades keeps its
+  progress.
+- A run applies its replies in the order of the days that they count from. Collecting them from the
   files, and their order within a day, are only tested.
 - A card's ease is never under 1.3.
 - A new reply with a grade under 3 sets its card's repetitions to zero and its interval to one day,
@@ -137,11 +144,14 @@ Scheduling:
 Writing a sheet:
 - A sheet is never empty, and never exceeds the two limits under which its cards were chosen.
 - The cards that are chosen are in the deck, are due, and weren't last written that day. Graded ones
-  come first, earliest due day first, and a card is left off only once a limit is reached. Which
-  cards are left off, the order of ties and the count of those waiting are only tested.
+  come first, and a card is left off only once a limit is reached. That the longest overdue come
+  first, which cards are left off, and the count of those waiting are only tested.
 - No sheet is written for a day that the schedule has one for.
 - A sheet goes to the outbox only after its numbers have been saved, and no run changes or drops
   the numbers of a saved sheet. That the email shows those numbers is only tested.
+
+It's only tested that a run writes the day's sheet at all, and that it applies your replies before
+it chooses the day's cards, for flashcards or for a sheet.
 
 Saving:
 - `run` and `sheets` take the folder's lock before they load, and `init` before it saves. A run
@@ -149,7 +159,8 @@ Saving:
   after it has been saved. Holding the lock, and what the disk then holds, are only tested.
 
 ## What's only tested
-- That other good replies are accepted, which ones are too doubtful, and that problems are printed.
+REVIEWS.md lists known bugs in some of these.
+- That good replies are accepted, which ones are too doubtful, and that problems are printed.
 - What else ends the new text: a wrapped "On … wrote:" line, other wordings and languages, Outlook's
   quotations, and marked signatures.
 - Finding a reply's HTML body, and leaving out attached files.
