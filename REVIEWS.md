@@ -105,3 +105,94 @@ now says that each of these jobs is only tested.
 - A sheet is ordered by each card's last review, and not by its due day.
 - A run chooses the day's cards before it applies the replies.
 - A run doesn't write the day's sheet.
+
+## 2027-01-07, second review: plain text, several runs, and the files (5313fb8)
+The code is as it was, so the bugs above are still open. I ran the built program on about 100
+hand-written plain replies and mailboxes, none from a real mail program. These gave no trouble:
+1,500 generated word lists, odd addresses, 5,000-character cards, nine charsets, time zones, the
+years 0 and 9999, links in a deck's folder, and 161 runs that were killed and run again. So did 300
+random histories that were cut into four runs in date order, which each matched a single run. A
+4.5 GB mbox, 30,000 flashcards, and ten years of 500-card sheets each took under 4 s.
+
+Bugs 1 and 3 use the deck and the command of the review above, with a text/plain reply to the sheet.
+
+### Bugs, worst first
+1. **An old grade is read below a copied From header in plain text,** if the header is wrapped, is in
+   capitals, or is in an unlisted language with no rule above it. The reply answers an earlier reply:
+
+       2: 5
+
+       From: Ann Lee
+       <ann@example.org>
+       Sent: Thursday, January 7, 2027 8:00 AM
+
+       1: 0
+
+   - Right: only gato is graded, as it is when the address is on the From line. SPEC.md rules out
+     grades from quoted messages, and NOTES.md ends the new text at a copied From header.
+   - Did: also `perro: grade 0`, with exit 0. The same happens if the header is `FROM: Ann` and
+     `SENT: Thursday`, or is in Turkish (`Kimden:`, `Gönderildi:`) or Traditional Chinese (`寄件者:`,
+     `寄件日期:`). In a reply to a flashcard, such a header directly below `4` becomes the note. So
+     bug 1 of the first review isn't only a matter of HTML.
+2. **One sitting lowers a card's ease twice, if some of its replies come in a later run.** That happens
+   with a mailbox on each of two devices. Run a deck of just perro on January 6, 7, 8 and 9, and
+   reply `2` to each of the four flashcards:
+
+   | File        | Flashcard of | Reply sent |
+   |-------------|--------------|------------|
+   | phone.mbox  | January 6    | January 7  |
+   | phone.mbox  | January 8    | January 9  |
+   | laptop.mbox | January 7    | January 7  |
+   | laptop.mbox | January 9    | January 9  |
+
+   Then run `vocab run d phone.mbox --today 2027-01-09`, and the same with laptop.mbox.
+   - Right: an ease of 1.86, as when one run is given all four. There were two sittings, and by rule 9
+     of NOTES.md each lowers the ease once at most.
+   - Did: 1.54, which is three drops, with exit 0. Three replies are enough to show it. Fail the
+     January 6 copy on the 7th, and reply `4` to the January 8 copy on the 8th. In a later run, add a
+     `2` to the January 7 copy that was sent on the 7th. The ease is 1.86, and in one run it's 2.18.
+3. **Part of a reply to a sheet is applied in silence, if an unclear grade line has a full stop and
+   ends with a colon above a quotation.** Add casa (3) to the deck before the sheet is written:
+
+       1. 4
+       2. 3 or 4, not sure of this:
+       > (2) gato = cat
+       3. 5
+
+   - Right: it's reported and none of it is applied, by rule 12 of NOTES.md. NOTES.md also reports a
+     reply whose new text would end at a grade line that isn't a date or a time. It is reported with
+     `2:` for `2.`, with no final colon, or with a clear grade.
+   - Did: `perro: grade 4` and exit 0, with no word of gato or casa. The reply is remembered as
+     applied. The same happens with `2. no idea:` and `2. 7, see:`.
+
+### For the owner to decide
+I saw each of these, and the first review doesn't list them. Each exits with 0.
+
+Progress is lost or wrong:
+- An old grade under 3 that's applied late wipes out all that came after it. A card with five passes
+  and an interval of 131 days went back to one day and got its old note back, from a `2` that was ten
+  weeks old. SPEC.md asks for the reset, but the first run that reads old HTML replies may do this to
+  many cards, and nothing warns of it.
+- A mistyped failure can't be corrected. After `1`, a second reply of `4, typo` isn't counted.
+- If a deck is restored from yesterday's backup, today's sheet is numbered again under the same tag.
+  With the list in another order, a reply to the first sheet then graded the wrong card.
+- A missing schedule.json starts every card again with no warning.
+- A Date with no zone, or with one such as `IST`, makes a reply count from the day of the run.
+
+Mail that isn't a grade gives one:
+- A flashcard that's forwarded to a friend with `2 words I keep mixing up, any tips?` is a 2, if it's
+  in the mailbox. An answer from another sender, `1 tip: think of a pear`, is a 1.
+- `2 weeks away, back soon` is a 2, if it's marked only by `X-Autoreply` and `Precedence`. README.md
+  says that out-of-office replies are refused.
+- Typing the answer first, as `2 dogs` and then `Grade 5, easy`, is a 2.
+- On a sheet, an unmarked quotation below `Ann wrote:` is read. So is a signature's `3. 2 Hill Road`.
+
+Grades are dropped:
+- The sheet shows its numbers as `(2)`. Below `1: 4`, a line of `(2) 3` goes into the first card's
+  note, as does `*2: 0*`. So does the rest of `1: 4, easy; 2: 0; 3: 5`.
+- Grades are dropped below a note's line such as `On the test I wrote: pero`, or below the two lines
+  `De: of, from` and `A: to`.
+- After `cat`, a reply is lost if the one before it in the file is a follow-up to it.
+- Of two messages with one Message-ID, such as a draft and what was sent, the earlier is applied and
+  the later is counted as seen before.
+- Trying tomorrow with `--today` uses up its sheet. If that email is deleted, no run writes it again.
