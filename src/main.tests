@@ -964,3 +964,93 @@ test "plain text outranks HTML, and unclear or attached HTML is reported" with s
     ]
   })
 }
+
+// The sheet has perro (1), gato (2) and casa (3).
+fn with_sheet_of_three(scene: fn()) {
+  with_sheets("--cards 3 --new 3", () => {
+    write_words("perro gato casa")
+    expect run_command("run es --today 2027-01-07").exit_code == 0
+    scene()
+  })
+}
+
+fn plain(text: Str) -> Text { "Content-Type: text/plain; charset=utf-8\n\n{text}" }
+
+// Expects the one reply in the file to give just this grade and note.
+fn expect_applied(file: Str, front: Str, grade: Int, note: Str = "") {
+  write_file("in", file)
+  expect_run("in --today 2027-01-07", [
+    "{front}: grade {grade}, next due 2027-01-08",
+    "Replies: 1 new, 0 seen before, 0 not understood.",
+    "Wrote no sheet for 2027-01-07.",
+  ])
+
+  rows = run_command("list es").stdout
+  row = rows.lines().first_where(line => line.starts_with(front)) else panic("it's in the deck")
+  expect row.words().list()[5..].join(" ") == note
+}
+
+fn expect_reported(file: Str, reason: Str) {
+  saved = read_file("es/schedule.json")
+  write_file("in", file)
+  expect run_command("run es in --today 2027-01-07") == CommandResult {
+    exit_code: 1,
+    stdout: "Replies: 0 new, 0 seen before, 1 not understood.\nWrote no sheet for 2027-01-07.\n",
+    stderr: "in:1: skipped \"Re: a card\": {reason}\n",
+  }
+
+  expect read_file("es/schedule.json") == saved
+}
+
+test "an old grade isn't read below a wrapped or capital From header, or an hr" with scenarios {
+  with_sheet_of_three(() => {
+    (form, note) = each(
+      (plain("2: 5\n\nFrom: Ann Lee\n<ann@example.org>\nSent: Thursday\n\n1: 0"), ""),
+      (plain("2: 5, easy\nFROM: Ann\nSENT: Thursday\n\n1: 0"), "easy"),
+      (
+        html("<div>2: 5</div><hr><div>Lähettäjä: Ann<br>Lähetetty: torstai</div><div>1: 0</div>"),
+        "",
+      ),
+    )
+
+    expect_applied(mime_reply(1, "sheet-test", form), "gato", 5, note)
+  })
+}
+
+test "a flashcard's grade isn't read below an hr" with scenarios {
+  with_sheet_of_three(() => {
+    expect_reported(
+      mime_reply(1, perro, html("<hr><div>0</div>")),
+      "it has no new text above the quoted message",
+    )
+  })
+}
+
+test "a grade below what may be an unknown header is reported" with scenarios {
+  with_sheet_of_three(() => {
+    form = each(
+      plain("2: 5\n\nKimden: Ann\nGönderildi: Perşembe\n\n1: 0"),
+      plain("2: 5\n\n寄件者：Ann\n寄件日期：星期四\n\n1: 0"),
+      html("<p>2: 5</p><p>From: Ann</p><p>Sent: Thursday</p><p>1: 0</p>"),
+      html("<p>2: 5</p><p>On Thursday, Ann</p><p>wrote:</p><p>1: 0</p>"),
+    )
+
+    expect_reported(
+      mime_reply(1, "sheet-test", form),
+      "number 1 is below a line with a colon, which may begin a quoted message",
+    )
+  })
+}
+
+test "a colon is harmless in a note, in a quotation, or below the last grade" with scenarios {
+  with_sheet_of_three(() => {
+    typed = "1: 4\nexample: el perro\n\nthis one was harder\n> (2) gato: cat\n2: 2\n\nTel: 555 0100"
+    write_file("in", mime_reply(1, "sheet-test", plain(typed)))
+    expect run_command("run es in --today 2027-01-07").exit_code == 0
+    expect run_command("list es").stdout.lines()[1..] == [
+      "perro  2027-01-08         1            1  2.50  example: el perro",
+      "gato   2027-01-08         1            0  2.18",
+      "casa   new",
+    ]
+  })
+}
