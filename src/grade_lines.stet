@@ -54,6 +54,15 @@ pub fn read(text: Str) -> List<Numbered> {
     }
   }
 
+  // No grade comes from below what may be a copied header or an attribution, in any wording.
+  claim if succeeds {
+    every at, line in own_lines {
+      if is_grade_line(line) {
+        every above in 0..at { not is_stray_colon(own_lines, above) }
+      }
+    }
+  }
+
   lines = quoting.trimmed_lines(text)
   own = lines[..quoting.own_size(lines)]
   check_ending(quoting.ending(lines[own.size..]))
@@ -73,6 +82,22 @@ pub fn read(text: Str) -> List<Numbered> {
   }
 
   numbered
+}
+
+// An unquoted line with a colon, which is neither a grade line nor part of a note.
+spec fn is_stray_colon(lines: [Str], at: Int) -> Bool {
+  0 <= at < lines.size
+    and (lines[at].contains(":") or lines[at].contains("："))
+    and not lines[at].starts_with(">")
+    and not is_in_answer(lines, at)
+}
+
+// A grade line, or one below it with no blank or quoted line in between.
+spec fn is_in_answer(lines: [Str], at: Int) -> Bool {
+  0 <= at < lines.size
+    and not lines[at].is_empty()
+    and not lines[at].starts_with(">")
+    and (is_grade_line(lines[at]) or (at > 0 and is_in_answer(lines, at - 1)))
 }
 
 // The number and the grade are those of the line at `at`. The note is from that line and from those

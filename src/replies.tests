@@ -155,6 +155,63 @@ test "what's quoted in HTML gives no grade and no note" {
     == :sheet("test", [Numbered { number: 1, answer: Answer { grade: 2, note: "" } }])
 }
 
+table FromLabel   | text: Str | is_known: Bool {
+  english         | "From"    | true
+  capitals        | "FROM"    | true
+  bold_capitals   | "*VON"    | true
+  russian         | "От"      | true
+  russian_capital | "ОТ"      | true
+  turkish         | "Kimden"  | false
+  chinese         | "寄件者"  | false
+}
+
+table Wrap | text: Str {
+  name     | "Lee"
+  address  | "<ann@example.org>"
+  link     | "[mailto:ann@example.org]"
+}
+
+type Layout = plain | lines | paragraphs
+type Above = nothing | blank | quotation | rule
+
+// A message of these lines. A rule of dashes becomes an <hr>.
+fn laid_out(lines: [Str], layout: Layout) -> Text {
+  if layout is :plain { return "\n" + lines.join("\n") }
+  tag = if layout is :paragraphs { "p" } else { "div" }
+  blocks = lines.map(line => {
+    if line == "---" { "<hr>" } else { "<{tag}>{line.replace("<", "&lt;")}<br></{tag}>" }
+  })
+
+  html_part(blocks.join(""))
+}
+
+test "however an earlier reply's header is copied, its grades don't count" (wraps: List<Wrap>) {
+  label = each(FromLabel.all)
+  layout = each(Layout.all)
+  above = each(Above.all)
+  gap: List<Str> = match above {
+    :nothing => []
+    :blank => [""]
+    :quotation => ["> (2) gato"]
+    :rule => ["---"]
+  }
+
+  from = "{label.text}{each(": ", "：")}Ann"
+  header = [from[..]] + wraps.map(wrap => wrap.text) + ["Sent: Thursday"]
+  message = fields.replace("aaaa", "sheet-test")
+    + laid_out(["2: 5"[..]] + gap + header + ["", "1: 0"], layout)
+
+  if above is :rule or (label.is_known and layout is not :paragraphs) {
+    expect read(message)?.content
+      == :sheet("test", [Numbered { number: 2, answer: Answer { grade: 5, note: "" } }])
+  } else if above is not :nothing or layout is :paragraphs {
+    expect read(message) fails grade_lines.BadNumber { number: "1", .. }
+  } else {
+    // This is README.md's limit: an unknown header directly below a grade passes for its note.
+    expect read(message)?.content is some(:sheet(_, [_, _]))
+  }
+}
+
 test "a quotation goes on into the next part" {
   parts: [Str] = ["\nOn Monday, Ann wrote:", "Content-Type: image/png\n\nx", "\n5"]
   expect read(multipart("mixed", parts)) fails answers.Unclear.no_own_text
