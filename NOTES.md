@@ -42,8 +42,11 @@ Reading a reply:
   text after it, so a grade typed at the bottom of such a reply is reported. It also ends at a
   copied From header, a rule of dashes or underscores, and a signature that begins with `--` or
   "Sent from my".
-- In other words and languages, such a line is one that has a date and an `<address>`, or either
-  and a final colon, or that ends with a colon just above lines quoted with `>`.
+- A copied From header is a From line in a listed language, which may be wrapped or in capitals,
+  with another field directly below it. If it takes several lines and has no address, it's a note
+  when a grade line, an attribution or a quoted line comes in place of that field.
+- In other words and languages, an attribution is a line that has a date and an `<address>`, or
+  either and a final colon, or that ends with a colon just above lines quoted with `>`.
 - A reply is reported if it has neither plain text nor HTML, has no Message-ID, is damaged, is
   automatic, or answers a flashcard for a later day than today. So is mail that answers no card in
   the deck.

@@ -131,7 +131,7 @@ fn read_one(line: Str, below: [Str]) -> Numbered {
     }
   }
 
-  if note_lines.any(begins_with_digit) { fail BadNumber { number: digits, flaw: :runs_on } }
+  if note_lines.any(quoting.begins_with_digit) { fail BadNumber { number: digits, flaw: :runs_on } }
   Numbered { number, answer }
 }
 
@@ -185,5 +185,3 @@ fn to_number(digits: Str) -> Int? {
 }
 
 fn is_gap(line: Str) -> Bool { line.is_empty() or line.starts_with(">") }
-
-fn begins_with_digit(line: Str) -> Bool { line.chars.first() is some(c) and unicode.is_digit(c) }

@@ -62,11 +62,20 @@ test "a reply isn't cut short at a grade line that looks like an attribution" {
     "2. 3, at 10:30\n3: 5\nEl jueves, Ann <ann@example.org> escribió:",
     "seen in 1984\n2: 3, like this:",
     "De: of\n2: 3",
+    "From: Ann\nMarie\nLee\n<ann@example.org>\n2: 3",
     "2: 3 On 7 Jan 2027, Ann <ann@example.org> wrote:\n3: 5",
   )
 
   expect read("1: 4\n{rest}") fails BadNumber { number: "2", .. }
   expect given("1: 4, in 1984\n2: 3, at 10:30\n\nOn Monday, Ann wrote:").size == 2
+}
+
+test "a note that only resembles a wrapped header is kept" {
+  end = each("", "\n> Question: perro", "\nOn Monday, Ann wrote:", "\n\nTel: 555 0100")
+  note = "From: my textbook\nchapter two"
+  expect given("1: 4\n{note}\n2: 3\n{note}{end}")
+    == ["1=4 From: my textbook chapter two", "2=3 From: my textbook chapter two"]
+  expect given("1: 4\nde: of\na: to\n2: 3") == ["1=4 de: of a: to", "2=3"]
 }
 
 table Line | text: Str {

@@ -10,6 +10,8 @@ const from_labels: List<Text> = [
   "From", "Von", "De", "Da", "Van", "Fra", "Från", "Od", "От", "差出人", "发件人", "보낸 사람",
 ]
 
+const from_spellings: List<Text> = from_labels + from_labels.map(label => unicode.upper(label))
+
 // The rule in the spec's words. `own_text` leaves out more than this does.
 pub spec fn is_new_text(lines: [Str], at: Int) -> Bool {
   0 <= at < lines.size
@@ -128,7 +130,7 @@ pub fn ending(rest: [Str]) -> [Str] {
     if ends_own_text(rest[..size]) { return rest[..size] }
   }
 
-  rest.first_items(1)
+  rest.first_items(copied_header_size(rest) else 1)
 }
 
 pub fn trimmed_lines(text: Str) -> List<Str> {
@@ -163,7 +165,7 @@ fn ends_own_text(rest: [Str]) -> Bool {
   is_divider(rest[0])
     or starts_attribution(rest)
     or introduces_quotation(rest)
-    or starts_copied_header(rest)
+    or copied_header_size(rest) is not none
 }
 
 // A signature's start, or a rule such as "-----Original Message-----".
@@ -234,13 +236,35 @@ fn has_date(line: Str) -> Bool {
   ["0000", "0:00", "00.00"].any(pattern => shape.contains(pattern))
 }
 
-fn starts_copied_header(rest: [Str]) -> Bool {
-  claim if result { rest[0].size > 1 }
+// A copied header is a From field, which may be wrapped, and then another field. Returns how many
+// lines those take.
+fn copied_header_size(rest: [Str]) -> Int? {
+  claim if result is not none { rest[0].size > 1 }
 
-  [first, second, ..] = rest else return false
-  field_label(first) is some(label)
-    and from_labels.any(from => from == label)
-    and field_label(second) is not none
+  label = try field_label(try rest.first())
+  if not from_spellings.any(from => from == label) { return none }
+
+  below = rest[1..]
+  wrapped = below[..try below.find_where(line => not may_continue_field(line))]
+  next = below[wrapped.size]
+  if field_label(next) is none { return none }
+
+  // With no address, these may as well be a note of several lines, such as "From: my textbook".
+  may_be_note = not wrapped.is_empty() and not rest[..=wrapped.size].any(line => line.contains("@"))
+  if may_be_note and may_follow_note(next) { none } else { wrapped.size + 2 }
+}
+
+fn may_continue_field(line: Str) -> Bool {
+  not line.is_empty() and not line.starts_with(">") and field_label(line) is none
+}
+
+// A grade line, an attribution or a quoted line.
+fn may_follow_note(line: Str) -> Bool {
+  begins_with_digit(line) or begins_with_on(line) or line.starts_with(">")
+}
+
+pub fn begins_with_digit(line: Str) -> Bool {
+  line.chars.first() is some(c) and unicode.is_digit(c)
 }
 
 // Gmail marks a label that was bold, as in "*From:*".

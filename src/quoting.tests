@@ -51,7 +51,9 @@ test "a copied header is known in each language" {
     "发件人",
     "보낸 사람",
   )
-  expect own("4\n{label}{each(": ", "：")}Cards\nTo: Ann\n\n2") == "4"
+  from = "{each(label + "", unicode.upper(label))}{each(": ", "：")}Cards"
+  wrapped = each("", "\n<cards@example.com>", "\nof\nthe\nlong\nname")
+  expect own("4\n{from}{wrapped}\nTo: Ann\n\n2") == "4"
 }
 
 test "no marks or spaces hide an attribution" {
