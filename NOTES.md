@@ -60,9 +60,10 @@ Reading a reply that has no plain text:
 - Its HTML body is turned into text, which is read as a plain reply is. A body that pictures split
   into parts is read as one, with a line's end between them. An attached file is never read, and a
   part with a file name counts as one.
-- `<br>` ends a line. The start and the end of a block, such as a `<div>`, a list item, a table row
-  or an `<hr>`, each end a line that has text on it. A `<p>` also has a blank line above and below.
-  A space separates a row's cells.
+- `<br>` ends a line. The start and the end of a block, such as a `<div>`, a list item or a table
+  row, each end a line that has text on it. A `<p>` also has a blank line above and below. A space
+  separates a row's cells.
+- An `<hr>` is a rule of dashes on a line of its own, so it ends the new text unless it's quoted.
 - `<div><br></div>` is a blank line, and so is a line of only `&nbsp;`.
 - Line breaks and runs of spaces in the source are one space, except inside `<pre>`. As in a
   browser, a line break straight after `<pre>` is dropped.

@@ -63,7 +63,7 @@ sheets.json, which says which card had each number on each day.
   rule of dashes, or a line of a note that has a date and ends with a colon.
 - In an HTML reply, a `<blockquote>` counts as quoted, even if your webmail uses one to indent. Any
   other quotation has to be marked as in plain text, such as by an "On … wrote:" line. An `<hr>`
-  doesn't mark one.
+  counts as a rule of dashes.
 - A `<p>` has a blank line below it, so if your webmail makes one of each line, keep a note on its
   grade's line.
 - Every message in a file counts, even a draft or one that's marked as deleted. Thunderbird keeps
@@ -94,10 +94,10 @@ the new text doesn't end too soon.
 Reading HTML:
 - HTML is turned into text only if the reply has no plain text part. The rules above then apply to
   that text. That a reply with both is read from its plain parts alone is only tested.
-- A tag or a comment adds no words, and nothing inside a title, a style or a script is added. Each
-  line inside a `<blockquote>` is blank or quoted with `>`, up to its end tag. That's proved for
-  handling one tag or piece of text at a time. Splitting the HTML into those, putting the whole text
-  together, and where its lines end are only tested.
+- A tag or a comment adds no words, and nothing inside a title, a style or a script is added. An
+  `<hr>` adds a line of dashes. Each line inside a `<blockquote>` is blank or quoted with `>`, up to
+  its end tag. That's proved for handling one tag or piece of text at a time. Splitting the HTML
+  into those, putting the whole text together, and where its lines end are only tested.
 
 Sorting the mail:
 - A file whose name ends in .eml is never split, and gives at most one reply.

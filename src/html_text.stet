@@ -2,8 +2,20 @@
 
 import html
 
+// What an <hr> becomes.
+const dashes = "---"
+
 // What an element does to the text in and around it.
-type Role = inline | line_break | cell | block | paragraph | preformatted | quotation | hidden
+type Role =
+  | inline
+  | line_break
+  | cell
+  | block
+  | rule
+  | paragraph
+  | preformatted
+  | quotation
+  | hidden
 
 table role_of(name: Str) -> Role {
   "br"                                => :line_break
@@ -11,7 +23,8 @@ table role_of(name: Str) -> Role {
   "p"                                 => :paragraph
   "pre"                               => :preformatted
   "blockquote"                        => :quotation
-  "div" or "hr" or "html" or "body" or "center" or "address" => :block
+  "hr"                                => :rule
+  "div" or "html" or "body" or "center" or "address" => :block
   "h1" or "h2" or "h3" or "h4" or "h5" or "h6" or "hgroup" => :block
   "ul" or "ol" or "li" or "dl" or "dt" or "dd" or "dir" or "menu" => :block
   "table" or "caption" or "thead" or "tbody" or "tfoot" or "tr" => :block
@@ -54,10 +67,16 @@ fn Page.add(edit self, token: html.Token) {
   spec done = (old @lines).size
   claim (old @lines).is_prefix_of(@lines)
 
-  // A tag or a comment may end the line or add a space, but never adds text.
+  // A tag or a comment may end the line or add a space, but never adds text, apart from the line of
+  // dashes that an <hr> draws.
+  spec is_rule = old @hidden_depth == 0 and token is :start(hr) and hr.name == "hr"
   claim if token is not :text(_) {
-    every line in @lines[done..] + [@line] { line.is_empty() or adds_no_text(line, old @line) }
+    every line in @lines[done..] + [@line] {
+      line.is_empty() or adds_no_text(line, old @line) or (is_rule and line is "---" | "> ---")
+    }
   }
+
+  claim if is_rule and old @quotation_depth == 0 { @lines.last() == "---" and @line.is_empty() }
 
   // Nothing at all is added from the start of a title, a style or a script until an end tag of the
   // same name.
@@ -114,6 +133,11 @@ fn has_contents(tag: html.Tag) -> Bool {
 fn Page.open(edit self, tag: html.Tag) {
   role = role_of(tag.name)
   @separate(role)
+  if role is :rule {
+    @line = dashes
+    @end_line()
+  }
+
   if role is :paragraph { @is_in_paragraph = true }
   if role is :quotation { @quotation_depth += 1 }
   if role is :preformatted { @pre_depth += 1 }
@@ -136,7 +160,7 @@ fn Page.separate(edit self, role: Role) {
     :inline | :hidden => {}
     :line_break => @end_line()
     :cell => @add_space()
-    :block | :paragraph | :preformatted | :quotation => {
+    :block | :rule | :paragraph | :preformatted | :quotation => {
       @end_line_with_text()
 
       // `</p>` may be left out, so any block ends a paragraph.

@@ -21,7 +21,14 @@ test "a block ends a line only if it has text" {
   name = each("div", "DIV", "li", "ul", "tr", "table", "h1", "dd", "section", "center", "pre")
   expect shown("a<{name}>b</{name}>c") == "a|b|c"
   expect shown("a<{name}></{name}><{name}>b<br></{name}>c") == "a|b|c"
-  expect shown("<div>a</div>\n<div>\n  <div> b </div>\n</div><hr>c") == "a|b|c"
+  expect shown("<div>a</div>\n<div>\n  <div> b </div>\n</div><div>c") == "a|b|c"
+}
+
+test "an hr is a rule of dashes" {
+  hr = each("<hr>", "<HR/>", `<hr style="width:98%"></hr>`)
+  expect shown("a{hr}b") == "a|---|b"
+  expect shown("<blockquote>a{hr}b</blockquote>4") == "> a|> ---|> b|4"
+  expect shown("<template>{hr}</template><!-- {hr} -->4") == "4"
 }
 
 test "a paragraph has a blank line above and below, even with no end tag" {
