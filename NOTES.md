@@ -8,8 +8,8 @@
   now it does, so by rule 13 it's reported as before, and its HTML isn't read.
 
 ## Rules that must always hold
-1. My grade comes only from my reply's own new text. A digit in a quoted line, or below an
-   "On … wrote:" line, is never read as a grade.
+1. My grade comes only from my reply's own new text, and never from a quoted message. A digit in a
+   quoted line, or below an "On … wrote:" line, is never read as a grade.
 2. A card's ease never goes below 1.3.
 3. A grade under 3 always sets the card's repetitions to zero and its interval to one day.
 4. A reply whose Message-ID has been applied changes nothing, so running the tool twice on the same
@@ -84,6 +84,8 @@ Reading a reply to a sheet, whether sheets are on or off:
 - The whole reply is reported if its new text doesn't begin with a grade line, a number is repeated
   or isn't on the sheet, a grade is missing or unclear, a note runs on to a line that begins with a
   digit, or this deck didn't write the sheet.
+- It's also reported if, anywhere above a grade line of its new text, an unquoted line has a colon,
+  ordinary or full-width, and is neither a grade line nor part of a note.
 - It's also reported if its new text would end at lines that include a grade line, as it would at
   `2:` just above a quotation, or at `2: 4, in 1984` just above a line that ends with a colon. A
   date or a time, such as `5. jan. 2027` or `8:00`, doesn't count as a grade line there.

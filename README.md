@@ -61,6 +61,11 @@ sheets.json, which says which card had each number on each day.
   signature, and its card stays due.
 - Grades below a line that ends the new text aren't read, and their cards stay due. That may be a
   rule of dashes, or a line of a note that has a date and ends with a colon.
+- Not every way to introduce a quotation is known. So a reply to a sheet is reported if a line with
+  a colon is anywhere above one of its grades, unless that line is quoted, a grade line or part of a
+  note. That includes your own `Harder ones:` after a blank line. An old grade can still be read if
+  its quotation has no `>` marks, and the unknown wording above it has no colon, or is directly
+  below a grade or its note, where it passes for more of the note.
 - In an HTML reply, a `<blockquote>` counts as quoted, even if your webmail uses one to indent. Any
   other quotation has to be marked as in plain text, such as by an "On … wrote:" line. An `<hr>`
   counts as a rule of dashes.
@@ -86,6 +91,8 @@ Reading a reply's text:
   or below an "On … wrote:" line. Its note comes only from that line and those directly below it.
   If the reply is understood, no grade line of its new text is left out. Telling a grade line from
   other text, and reading its number, are only tested.
+- A reply to a sheet is refused if a grade line of its new text is below an unquoted line that has a
+  colon, and is neither a grade line nor part of a note.
 
 Those proofs know two signs of a quotation: a `>`, which may be indented with spaces or tabs, and an
 "On … wrote:" that's all on one line. Other signs are only tested. So are trimming lines, and that

@@ -23,6 +23,7 @@ pub table Flaw     | message: Str {
   no_grade         | "has no grade from 0 to 5 on its line"
   several_grades   | "seems to have more than one grade"
   runs_on          | "has a note that runs on to a line that begins with a digit"
+  below_colon      | "is below a line with a colon, which may begin a quoted message"
   like_attribution | "can't be told from the start of the quoted message"
 }
 
@@ -81,7 +82,33 @@ pub fn read(text: Str) -> List<Numbered> {
     if is_grade_line(line) { numbered.push(read_one(line, own[at + 1..])) }
   }
 
+  check_colons(own)
   numbered
+}
+
+// Not every wording of a copied header or an attribution can be known, but nearly all have a colon.
+// The grades below one may be old or new, so neither reading them nor leaving them out is safe.
+fn check_colons(own: [Str]) {
+  claim succeeds == every at, line in own {
+    if is_grade_line(line) {
+      every above in 0..at { not is_stray_colon(own, above) }
+    }
+  }
+
+  var is_in_note = false, is_below_colon = false
+  for at, line in own {
+    invariant is_in_note == is_in_answer(own, at - 1)
+    invariant is_below_colon == any above in 0..at { is_stray_colon(own, above) }
+
+    if split_number(line) is some((digits, _)) {
+      if is_below_colon { fail BadNumber { number: digits, flaw: :below_colon } }
+      is_in_note = true
+    } else if is_gap(line) {
+      is_in_note = false
+    } else if not is_in_note and (line.contains(":") or line.contains("：")) {
+      is_below_colon = true
+    }
+  }
 }
 
 // An unquoted line with a colon, which is neither a grade line nor part of a note.

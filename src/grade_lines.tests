@@ -85,25 +85,28 @@ table Line | text: Str {
   no_grade | "3:"
   words    | "also mine"
   no_colon | "4 2"
+  field    | "Kimden: Ann"
   quoted   | "> 5: 5"
   on_wrote | "On Thursday, Ann wrote:"
 }
 
 // The answers, worked out from what each line is, without reading any text.
 fn expected_answers(lines: [Line]) -> List<Text>? {
-  var expected = List<Text>(), is_in_note = false
+  var expected = List<Text>(), is_in_note = false, is_below_field = false
   for line in lines {
     match line {
       :on_wrote => break
       :no_grade => return none
       :blank | :quoted => is_in_note = false
       :first | :second => {
+        if is_below_field { return none }
         expected.push(if line is :first { "1=4" } else { "2=3 mine" })
         is_in_note = true
       }
-      :words | :no_colon => {
+      :words | :no_colon | :field => {
         if expected.is_empty() or (is_in_note and line is :no_colon) { return none }
-        if is_in_note { expected[expected.size - 1].add(" also mine") }
+        if is_in_note { expected[expected.size - 1].add(" {line.text}") }
+        if line is :field and not is_in_note { is_below_field = true }
       }
     }
   }
