@@ -1054,3 +1054,22 @@ test "a colon is harmless in a note, in a quotation, or below the last grade" wi
     ]
   })
 }
+
+// A saved web page, which has this text as both plain text and HTML.
+fn attached_page(text: Str) -> Text {
+  "Content-Type: multipart/alternative; boundary=c\n"
+    + "Content-Disposition: attachment; filename=old.mht\n\n"
+    + "--c\n{plain(text)}\n--c\n{html(text)}\n--c--"
+}
+
+test "the parts of an attached file aren't read" with scenarios {
+  with_sheet_of_three(() => {
+    (topic, parts) = each(
+      ("sheet-test", [plain("1: 4"), attached_page("2: 0")]),
+      (perro, [attached_page("0"), html("<div>4</div>")]),
+      (perro, [html("<div>4</div>"), attached_page("0")]),
+    )
+
+    expect_applied(mime_reply(1, topic, multipart("mixed", [parts[0], parts[1]])), "perro", 4)
+  })
+}
