@@ -115,6 +115,43 @@ test "an attached HTML file is never read" {
   expect answer_of(multipart("mixed", [html_part("1"), file])) == Answer { grade: 1, note: "" }
 }
 
+table FileMark | field: Str {
+  attachment   | "Content-Disposition: attachment\n"
+  named        | "Content-Disposition: attachment; filename=old.mht\n"
+  inline       | "Content-Disposition: inline; filename=old\n"
+  undecodable  | "Content-Disposition: inline; filename*=unknown''a\n"
+}
+
+type Container = mixed | alternative | related
+type Contents = plain | html | message | parts(Container, List<Contents>)
+
+// Every text in it is an old grade.
+fn old_part(contents: Contents, depth: Int) -> Text {
+  match contents {
+    :plain => "Content-Type: text/plain\n\n2: 0"
+    :html => html_part("2: 0")
+    :message => "Content-Type: message/rfc822\n\nSubject: old\n\n2: 0"
+    :parts(container, inner) => {
+      parts = (inner + [:plain]).map(part => old_part(part, depth + 1))
+      nested(container.name, "file{depth}.", parts.map(part => part[..]))
+    }
+  }
+}
+
+// Each step puts the message so far in a multipart, with a file before or after it.
+test "attached files make no difference to a reply, whatever they hold and wherever they are" (
+  steps: List<(Container, FileMark, Contents, Bool)>,
+) {
+  var body = each("Content-Type: text/plain\n\n1: 4" + "", html_part("1: 4"))
+  for at, (container, mark, contents, is_before) in steps {
+    file = mark.field + old_part(contents, 0)
+    body = nested(container.name, "own{at}.", if is_before { [file, body] } else { [body, file] })
+  }
+
+  expect read(fields.replace("aaaa", "sheet-test") + body)?.content
+    == :sheet("test", [Numbered { number: 1, answer: Answer { grade: 4, note: "" } }])
+}
+
 test "HTML is decoded before its tags are looked for" {
   latin = "Content-Type: text/html; charset=iso-8859-1\n"
   encoding = "Content-Transfer-Encoding: quoted-printable\n\n"
