@@ -8,8 +8,8 @@
   now it does, so by rule 13 it's reported as before, and its HTML isn't read.
 
 ## Rules that must always hold
-1. My grade comes only from my reply's own new text, and never from a quoted message. A digit in a
-   quoted line, or below an "On … wrote:" line, is never read as a grade.
+1. My grade comes only from my reply's own new text, and never from a quoted message or an attached
+   file. A digit in a quoted line, or below an "On … wrote:" line, is never read as a grade.
 2. A card's ease never goes below 1.3.
 3. A grade under 3 always sets the card's repetitions to zero and its interval to one day.
 4. A reply whose Message-ID has been applied changes nothing, so running the tool twice on the same
@@ -50,6 +50,9 @@ Reading a reply:
 - A reply is reported if it has neither plain text nor HTML, has no Message-ID, is damaged, is
   automatic, or answers a flashcard for a later day than today. So is mail that answers no card in
   the deck.
+- A part that has a file name or is marked as an attachment is an attached file. A reply is read as
+  if that weren't there, along with any parts inside it. But a reply counts as damaged if those
+  parts are, or if any are nested over 100 deep.
 - A reported reply isn't remembered, so it's reported on each run until it's mended or removed.
 - Only flashcards and sheets are passed over in silence. One whose Message-ID a mail service has
   replaced is known as automatic mail from "Flashcards" with a tag in its subject. A reply's sender
@@ -58,8 +61,7 @@ Reading a reply:
 
 Reading a reply that has no plain text:
 - Its HTML body is turned into text, which is read as a plain reply is. A body that pictures split
-  into parts is read as one, with a line's end between them. An attached file is never read, and a
-  part with a file name counts as one.
+  into parts is read as one, with a line's end between them.
 - `<br>` ends a line. The start and the end of a block, such as a `<div>`, a list item or a table
   row, each end a line that has text on it. A `<p>` also has a blank line above and below. A space
   separates a row's cells.

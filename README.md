@@ -29,7 +29,7 @@ with 2 if it had to stop. `--today 2027-01-31` acts as if it were that day. Repl
 address, unless you give `init` another with `--from`.
 
 A reply that has no plain text is read from its HTML, by the same rules. An attached file is never
-read.
+read, and nor is any part inside one.
 
 cards.csv is yours to edit. Your addresses and limits are in settings.json, and your progress in
 schedule.json.
@@ -107,6 +107,8 @@ Reading HTML:
   into those, putting the whole text together, and where its lines end are only tested.
 
 Sorting the mail:
+- A reply's text is looked for only after its attached files have been removed, at every depth.
+  Telling which parts are files, and that the others are all kept, are only tested.
 - A file whose name ends in .eml is never split, and gives at most one reply.
 - A message is passed over just if it has a flashcard's or a sheet's Message-ID, or is automatic and
   has the sender name and subject of one. Any other automatic mail, such as an out-of-office reply,
@@ -118,9 +120,9 @@ Sorting the mail:
   that day's sheet, and each number is on it and isn't repeated. Each grade then goes to the card
   that was saved with its number, and counts just if that card is still in the deck.
 
-Those proofs don't cover splitting an mbox file, noticing joined messages, decoding the mail, or
-telling its body from its attachments. Nor do they cover reading its headers: its Message-ID, date,
-sender and subject, what it answers, and whether it's automatic.
+Those proofs don't cover splitting an mbox file, noticing joined messages or decoding the mail. Nor
+do they cover reading its headers: its Message-ID, date, sender and subject, what it answers, and
+whether it's automatic.
 
 Scheduling:
 - The schedule that a run saves is the one that it loaded, with each newly accepted reply applied
@@ -170,7 +172,7 @@ REVIEWS.md lists known bugs in some of these.
 - That good replies are accepted, which ones are too doubtful, and that problems are printed.
 - What else ends the new text: a wrapped "On … wrote:" line, other wordings and languages, Outlook's
   quotations, and marked signatures.
-- Finding a reply's HTML body, and leaving out attached files.
+- Finding a reply's HTML body, and telling which parts are attached files.
 - Reading CSV and mbox files, writing the emails, and keeping the schedule between runs. One test
   plays a learner for 120 days against a separate model, and another reads 100,000 replies.
 - That none of a sheet's lines is a grade line, that grades are printed in the order typed, and that

@@ -132,20 +132,21 @@ fn sent_at(headers: mime.Headers) -> Moment? {
 
 // HTML is a last resort, and is never a second opinion on plain text that's unclear.
 fn body_text(message: mime.Part) -> Text {
-  spec has_plain_text = any part in message.body_parts("text/plain") {
-    part.headers.content_type() == "text/plain" and part.headers.file_name() is none
-  }
-
+  spec plain_parts = without_files(message).body_parts("text/plain")
+  spec has_plain_text = any part in plain_parts { part.headers.content_type() == "text/plain" }
   claim if has_plain_text { html_text.read never called }
-  claim if has_plain_text and succeeds { result == plain_text(message.body_parts("text/plain")) }
+  claim if has_plain_text and succeeds { result == plain_text(plain_parts) }
 
-  parts = message.body_parts("text/plain")
-  if parts.any(is_plain_text) { plain_text(parts) } else { html_text.read(html_source(message)) }
+  // No text is taken from a tree that still has a file in it.
+  claim before mime.Part.body_parts(searched, _) { has_no_file(searched) }
+
+  if is_file(message.headers) { fail Unreadable.no_plain_text }
+  own = without_files(message)
+  parts = own.body_parts("text/plain")
+  if parts.any(is_plain_text) { plain_text(parts) } else { html_text.read(html_source(own)) }
 }
 
-fn is_plain_text(part: mime.Part) -> Bool {
-  part.headers.content_type() == "text/plain" and part.headers.file_name() is none
-}
+fn is_plain_text(part: mime.Part) -> Bool { part.headers.content_type() == "text/plain" }
 
 // The parts are read as one text, since a quotation can begin in one and go on in the next. For the
 // same reason, nothing is read after a part that's left out.
@@ -165,20 +166,28 @@ fn plain_text(parts: [mime.Part]) -> Text {
 fn html_source(message: mime.Part) -> Text {
   var sources = List<Text>()
   for part in message.body_parts("text/html") {
-    if part.headers.content_type() == "text/html" and not is_attached(part, message) {
-      sources.push(decoded(part))
-    }
+    if part.headers.content_type() == "text/html" { sources.push(decoded(part)) }
   }
 
   if sources.is_empty() { fail Unreadable.no_plain_text }
   sources.join("<div></div>")
 }
 
-// Whether a part is a file, or is inside one such as a saved web page.
-fn is_attached(part: mime.Part, within: mime.Part) -> Bool {
-  is_file(within.headers) or within.parts.any(inner => {
-    inner.start <= part.start and part.end <= inner.end and is_attached(part, inner)
-  })
+// Files are removed before the text is looked for, since `body_parts` would search one that has
+// parts, such as a saved web page, and might choose it over the learner's own text.
+fn without_files(part: mime.Part) -> mime.Part {
+  claim if not is_file(part.headers) { has_no_file(result) }
+
+  var parts = List<mime.Part>()
+  for inner in part.parts {
+    if not is_file(inner.headers) { parts.push(without_files(inner)) }
+  }
+
+  mime.Part { ..part, parts }
+}
+
+spec fn has_no_file(part: mime.Part) -> Bool {
+  not is_file(part.headers) and every inner in part.parts { has_no_file(inner) }
 }
 
 // `file_name` would miss a name that can't be decoded.

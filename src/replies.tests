@@ -148,8 +148,30 @@ test "attached files make no difference to a reply, whatever they hold and where
     body = nested(container.name, "own{at}.", if is_before { [file, body] } else { [body, file] })
   }
 
-  expect read(fields.replace("aaaa", "sheet-test") + body)?.content
-    == :sheet("test", [Numbered { number: 1, answer: Answer { grade: 4, note: "" } }])
+  message = fields.replace("aaaa", "sheet-test") + body
+  if mime.parse(message, mime.Limits {}).1 == [:too_deep] {
+    expect read(message) fails Unreadable.damaged
+  } else {
+    expect read(message)?.content
+      == :sheet("test", [Numbered { number: 1, answer: Answer { grade: 4, note: "" } }])
+  }
+}
+
+fn reply_with_file(depth: Int) -> Text {
+  var file = "\n0"
+  for level in 0..depth { file = nested("mixed", "file{level}.", [file]) }
+  multipart("mixed", [FileMark.named.field + file, "\n4"])
+}
+
+test "a deep file gives no grade, and a reply that's nested over 100 deep is refused" {
+  expect answer_of(reply_with_file(99)) == Answer { grade: 4, note: "" }
+  expect read(reply_with_file(100)) fails Unreadable.damaged
+}
+
+test "a file that's shown inline doesn't hide the text around it" {
+  file = each(FileMark.all).field + "\n0"
+  expect answer_of(multipart("mixed", [file, "\n4", file, "\neasy"]))
+    == Answer { grade: 4, note: "easy" }
 }
 
 test "HTML is decoded before its tags are looked for" {
