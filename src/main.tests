@@ -1073,3 +1073,31 @@ test "the parts of an attached file aren't read" with scenarios {
     expect_applied(mime_reply(1, topic, multipart("mixed", [parts[0], parts[1]])), "perro", 4)
   })
 }
+
+test "an unclear grade line above a quotation is reported, whatever its mark" with scenarios {
+  with_sheet_of_three(() => {
+    (unclear, reason) = each(
+      ("no idea:", "has no grade from 0 to 5 on its line"),
+      ("3 or 4, not sure of this:", "seems to have more than one grade"),
+    )
+
+    typed = "1. 4\n2{each(".", ":")} {unclear}\n> (2) gato = cat\n3. 5"
+    expect_reported(mime_reply(1, "sheet-test", plain(typed)), "number 2 {reason}")
+  })
+}
+
+test "an attribution that begins like a grade line is known by its year" with scenarios {
+  with_sheet_of_three(() => {
+    typed = "3. 4\n\n5. jan. 2027 skrev Ann:\n> 1. 0"
+    expect_applied(mime_reply(1, "sheet-test", plain(typed)), "casa", 4)
+  })
+}
+
+test "a number in round brackets doesn't become part of a note" with scenarios {
+  with_sheet_of_three(() => {
+    expect_reported(
+      mime_reply(1, "sheet-test", plain("1: 4\n(2) 3\n(3) 5")),
+      "number 1 has a note that runs on to a line that begins with a digit",
+    )
+  })
+}
