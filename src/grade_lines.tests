@@ -78,6 +78,34 @@ test "a note that only resembles a wrapped header is kept" {
   expect given("1: 4\nde: of\na: to\n2: 3") == ["1=4 de: of a: to", "2=3"]
 }
 
+table Numbering | before: Str | after: Str {
+  colon         | ""          | ":"
+  wide_colon    | ""          | "："
+  full_stop     | ""          | "."
+  brackets      | "("         | ")"
+  wide_brackets | "（"        | "）"
+}
+
+table Word | text: Str {
+  grade    | "3"
+  no_grade | "7"
+  or_word  | "or"
+  comma    | ","
+  words    | "no idea"
+  address  | "<ann@example.org>"
+}
+
+// None of these lines has a year or a time, so each is meant for its card.
+test "each card that the learner numbers is graded, or the reply is reported" (words: List<Word>) {
+  numbering = each(Numbering.all)
+  (digits, number) = each(("2", 2), ("12", 12), ("２", 2))
+  line = "{numbering.before}{digits}{numbering.after} {words.map(word => word.text).join(" ")}"
+  above = each("", ", easy", "\neasy", "\nask ann@example.org", "\nseen in 1984")
+  below = each("", ":", ":\n> (2) gato = cat", "：\n\n> (2) gato = cat")
+  numbered = read("1: 4{above}\n{line}{below}\n3: 5") catch _ { return }
+  expect numbered.map(one => one.number) == [1, number, 3]
+}
+
 table Line | text: Str {
   blank    | " "
   first    | "1: 4"
