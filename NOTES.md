@@ -90,7 +90,9 @@ Reading a reply to a sheet, whether sheets are on or off:
   ordinary or full-width, and is neither a grade line nor part of a note.
 - It's also reported if its new text would end at lines that include a grade line, as it would at
   `2:` just above a quotation, or at `2: 4, in 1984` just above a line that ends with a colon. A
-  date or a time, such as `5. jan. 2027` or `8:00`, doesn't count as a grade line there.
+  line that begins with a time such as `8:00` doesn't count as a grade line there. Nor does one such
+  as `5. jan. 2027 skrev Ann:`, which has a full stop, no clear grade, and a year or a time. Any
+  four digits in a row pass for a year.
 
 Writing a sheet:
 - Sheets start off. `vocab sheets` takes `--cards` from 1 to 500 with `--new` from 0 to that, or

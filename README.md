@@ -60,7 +60,9 @@ sheets.json, which says which card had each number on each day.
   first line, or is directly below a grade or its note. After a blank line it passes for a
   signature, and its card stays due.
 - Grades below a line that ends the new text aren't read, and their cards stay due. That may be a
-  rule of dashes, or a line of a note that has a date and ends with a colon.
+  rule of dashes, or a line of a note that ends with a colon, and has a date or is just above a
+  quotation. It may also be an unclear line such as `2. no idea since 2026:`, whose full stop and
+  year make it look like `5. jan. 2027 skrev Ann:`.
 - Not every way to introduce a quotation is known. So a reply to a sheet is reported if a line with
   a colon is anywhere above one of its grades, unless that line is quoted, a grade line or part of a
   note. That includes your own `Harder ones:` after a blank line. An old grade can still be read if

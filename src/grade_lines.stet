@@ -164,14 +164,14 @@ fn read_one(line: Str, below: [Str]) -> Numbered {
 
 // A grade line can look like an attribution, as "2:" does above a quotation. To end the new text
 // there would apply just part of the reply, and to read on might take a grade from a quotation. But
-// a real attribution may begin like a grade line too, with "5. jan." or "8:00".
+// a real attribution may begin like a grade line too, with "5. jan. 2027" or "8:00".
 fn check_ending(ending: [Str]) {
   for line in ending {
     (digits, _) = split_number(line) else continue
     after_number = line[digits.size..]
     if is_minutes(after_number) { continue }
     _ = read_one(line, []) catch e {
-      if after_number.starts_with(".") { continue }
+      if after_number.starts_with(".") and quoting.has_date(line) { continue }
       fail e
     }
 

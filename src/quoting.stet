@@ -225,7 +225,7 @@ fn first_word(line: Str) -> Str {
 fn ends_with_colon(line: Str) -> Bool { line.ends_with(":") or line.ends_with("：") }
 
 // A year or a time of day, in the digits of any script that a grade may be in.
-fn has_date(line: Str) -> Bool {
+pub fn has_date(line: Str) -> Bool {
   claim if line.size == 1 { not result }
 
   var shape = ""
