@@ -85,14 +85,16 @@ Reading a reply to a sheet, whether sheets are on or off:
   isn't counted later if the card comes back.
 - The whole reply is reported if its new text doesn't begin with a grade line, a number is repeated
   or isn't on the sheet, a grade is missing or unclear, a note runs on to a line that begins with a
-  digit, or this deck didn't write the sheet.
+  digit or a number in round brackets, or this deck didn't write the sheet. The brackets may be
+  full-width.
 - It's also reported if, anywhere above a grade line of its new text, an unquoted line has a colon,
   ordinary or full-width, and is neither a grade line nor part of a note.
 - It's also reported if its new text would end at lines that include a grade line, as it would at
   `2:` just above a quotation, or at `2: 4, in 1984` just above a line that ends with a colon. A
   line that begins with a time such as `8:00` doesn't count as a grade line there. Nor does one such
   as `5. jan. 2027 skrev Ann:`, which has a full stop, no clear grade, and a year or a time. Any
-  four digits in a row pass for a year.
+  four digits in a row pass for a year. A line that begins like `(2)` counts as a grade line there,
+  unless it has a year or a time.
 
 Writing a sheet:
 - Sheets start off. `vocab sheets` takes `--cards` from 1 to 500 with `--new` from 0 to that, or

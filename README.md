@@ -56,8 +56,8 @@ sheets.json, which says which card had each number on each day.
 - A sitting is known by its replies' dates. If your device's date is days slow, failing several
   copies of a card looks like failing it on several days, and each can lower its ease.
 - A space is enough between a grade and a note, so `5 minutes and I still forgot` is a 5.
-- In a reply to a sheet, a line such as `2 3` that lacks its colon is reported only if it's the
-  first line, or is directly below a grade or its note. After a blank line it passes for a
+- In a reply to a sheet, a line such as `2 3` or `(2) 3` that lacks its colon is reported only if
+  it's the first line, or is directly below a grade or its note. After a blank line it passes for a
   signature, and its card stays due.
 - Grades below a line that ends the new text aren't read, and their cards stay due. That may be a
   rule of dashes, or a line of a note that ends with a colon, and has a date or is just above a

@@ -158,7 +158,7 @@ fn read_one(line: Str, below: [Str]) -> Numbered {
     }
   }
 
-  if note_lines.any(quoting.begins_with_digit) { fail BadNumber { number: digits, flaw: :runs_on } }
+  if note_lines.any(begins_with_number) { fail BadNumber { number: digits, flaw: :runs_on } }
   Numbered { number, answer }
 }
 
@@ -167,6 +167,10 @@ fn read_one(line: Str, below: [Str]) -> Numbered {
 // a real attribution may begin like a grade line too, with "5. jan. 2027" or "8:00".
 fn check_ending(ending: [Str]) {
   for line in ending {
+    if bracketed_number(line) is some(number) and not quoting.has_date(line) {
+      fail BadNumber { number, flaw: :like_attribution }
+    }
+
     (digits, _) = split_number(line) else continue
     after_number = line[digits.size..]
     if is_minutes(after_number) { continue }
@@ -212,3 +216,14 @@ fn to_number(digits: Str) -> Int? {
 }
 
 fn is_gap(line: Str) -> Bool { line.is_empty() or line.starts_with(">") }
+
+fn begins_with_number(line: Str) -> Bool {
+  quoting.begins_with_digit(line) or bracketed_number(line) is not none
+}
+
+// The digits of a line that begins as the sheet's own do, with "(2)".
+fn bracketed_number(line: Str) -> Str? {
+  inside = try (line.strip_prefix("(") else line.strip_prefix("（"))
+  (digits, rest) = unicode.split_prefix_where(inside, unicode.is_digit)
+  if not digits.is_empty() and rest.chars.first() is some(')' | '）') { digits } else { none }
+}

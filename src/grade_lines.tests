@@ -39,6 +39,15 @@ test "a note can't run on to a line that begins with a digit" {
   expect read(text) fails BadNumber { number: "4", flaw: :runs_on }
 }
 
+test "a number in round brackets counts as a digit there, and other brackets don't" {
+  line = each("(2) 3", "(12)", "(2)3", "（２）３")
+  expect read("4: 5\n{each("", "easy\n")}{line}") fails BadNumber { number: "4", flaw: :runs_on }
+  expect given("4: 5\n\n{line}") == ["4=5"]
+
+  note = each("(2 tries)", "(easy)", "() 3", "like (2)")
+  expect given("4: 5\n{note}") == ["4=5 {note}"]
+}
+
 test "nothing is read from an attribution or below it" {
   attribution = each(
     "On Thu, Jan 7, 2027 at\n8:00 AM Ann <ann@example.org> wrote:",
