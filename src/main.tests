@@ -1101,3 +1101,40 @@ test "a number in round brackets doesn't become part of a note" with scenarios {
     )
   })
 }
+
+test "a sitting that's split between two mailboxes lowers the ease once" with scenarios {
+  with_deck(() => {
+    write_file(
+      "phone",
+      reply("f1", perro, 4, "2", sent: 5)
+        + reply("f2", nino, 4, "2", sent: 5)
+        + reply("f3", nino, 6, "4")
+        + reply("f4", perro, 6, "2", sent: 7),
+    )
+    expect_run("phone --today 2027-01-07", [
+      "perro: grade 2, next due 2027-01-06",
+      "niño: grade 2, next due 2027-01-06",
+      "niño: grade 4, next due 2027-01-07",
+      "perro: grade 2, next due 2027-01-08",
+      "Replies: 4 new, 0 seen before, 0 not understood.",
+      "Wrote 1 flashcard for 2027-01-07.",
+    ])
+
+    write_file(
+      "laptop",
+      reply("g1", perro, 5, "2") + reply("g2", nino, 5, "2") + reply("g3", perro, 7, "2"),
+    )
+    expect_run("laptop --today 2027-01-07", [
+      "perro: grade 2, next due 2027-01-06",
+      "niño: grade 2, next due 2027-01-06",
+      "perro: grade 2, next due 2027-01-08",
+      "Replies: 3 new, 0 seen before, 0 not understood.",
+      "Wrote 0 flashcards for 2027-01-07.",
+    ])
+
+    expect run_command("list es").stdout.lines()[1..] == [
+      "perro  2027-01-08         1            0  1.86",
+      "niño   2027-01-06         1            0  2.18",
+    ]
+  })
+}
