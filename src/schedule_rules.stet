@@ -29,6 +29,11 @@ pub spec fn is_due_on(card: Standing, day: Date) -> Bool {
   time.days_between(reviewed, day) >= card.interval_days
 }
 
+// Whether a card's ease is lower than it was.
+pub spec fn is_harder(now: Schedule, before: Schedule, front: Text) -> Bool {
+  standing_of(now.entries.get(front)).ease < standing_of(before.entries.get(front)).ease
+}
+
 // What a review says of a card. A grade for one that has left the deck doesn't count.
 pub spec fn answer_to(review: Review, front: Text) -> Answer? {
   mark = try review.marks.get(front)

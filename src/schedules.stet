@@ -202,6 +202,26 @@ pub fn twice_is_once(take schedule: Schedule, reviews: [Review]) -> ProofOnly<Bo
   proof_only(identical(schedule, once))
 }
 
+// One day's failures lower a card's ease once at most, whatever is applied between them.
+pub fn lowers_once_a_day(
+  take schedule: Schedule,
+  front: Text,
+  first: Review,
+  between: [Review],
+  second: Review,
+) -> ProofOnly<Bool> {
+  claim result
+
+  spec at_start = schedule
+  _ = schedule.apply(first)
+  spec did_first_lower = is_failed(first, front) and is_harder(schedule, at_start, front)
+  _ = schedule.apply_all(between)
+  spec before_second = schedule
+  _ = schedule.apply(second)
+  spec did_second_lower = is_failed(second, front) and is_harder(schedule, before_second, front)
+  proof_only(not (did_first_lower and did_second_lower and first.answered == second.answered))
+}
+
 fn Schedule.apply(edit self, review: Review) -> Outcome {
   spec is_new = not (old @applied).has(review.message_id)
   claim never panics

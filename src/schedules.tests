@@ -95,6 +95,26 @@ test "a sitting's failures cost what its first does, even over several runs" (
   }
 }
 
+// Each reply comes in a run of its own, and the days are in any order.
+test "a day's failures lower the ease once, however they're split among runs" (
+  steps: [(Grade, Few, Few)],
+) {
+  var schedule = Schedule.new(), charged_days = Set<Int>()
+  for at, (grade, asked, delay) in steps {
+    before = schedule.entries.get("perro")?.progress else Progress.new()
+    is_new_lapse = before.repetitions > 0 or schedule.is_due("perro", day(asked))
+    _ = schedule.apply(review("{at}", grade, asked, asked + delay))
+    schedule = json.decode_saved<Schedule>(json.encode(schedule))
+    if sm2.is_pass(grade) { continue }
+
+    entry = schedule.entries["perro"]
+    expect entry.progress.repetitions == 0 and entry.due() == day(asked + delay + 1)
+    is_charged = is_new_lapse and not charged_days.has(asked + delay)
+    expect entry.progress.ease == if is_charged { before.after(grade).ease } else { before.ease }
+    if entry.progress.ease < before.ease { charged_days.add(asked + delay) }
+  }
+}
+
 test "the same replies change nothing after a save" (steps: [(Few, Grade, Few, Few)]) {
   reviews = steps.map(((id, grade, asked, delay)) => review("{id}", grade, asked, asked + delay))
   once = after(reviews)
