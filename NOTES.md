@@ -18,8 +18,8 @@
 6. A reply that can't be understood is reported and changes nothing. No grade is guessed.
 7. A crash, or two runs at once, never loses my progress or a day's flashcards.
 8. Nothing below the first blank or quoted line after my grade ever reaches a card's note.
-9. Failing several copies of a card in one sitting lowers its ease once at most. A sitting means
-   replies that count from one day.
+9. The failures that count from one day lower a card's ease once at most, however they're split
+   among runs, and even with a pass applied in between.
 10. A number grades only the card that had that number on the sheet that I answered, even after I
     edit my list or the limits, or a run crashes.
 11. No sheet exceeds the limits under which its cards were chosen.
@@ -114,8 +114,11 @@ Writing a sheet:
 Scheduling:
 - A new card is due at once, with an ease of 2.5. With sheets off, there's no daily limit on cards.
 - A grade under 3 lowers the ease by SM-2's formula, unless the card's repetitions are already zero
-  and it wasn't due on the day of the flashcard that the reply answers. Such a reply still resets
-  the card, counts from its own day, may bring a note, and prints the same line.
+  and it wasn't due on the day of the flashcard that the reply answers, or another failure from the
+  same day has lowered it. Such a reply still resets the card, counts from its own day, may bring a
+  note, and prints the same line.
+- A failure that leaves the ease as it is, even because that's already 1.3, doesn't use up its day.
+  Nor does one from a schedule.json that has no `lowered_on`, since its day isn't known.
 - A second pass of the same review isn't counted. A grade of 3 or more counts only if the card was
   due on the day of the flashcard that it answers. A grade under 3 always counts.
 - Intervals are 1 day, 6 days, and then the last interval times the ease from before the grade,

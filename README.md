@@ -137,10 +137,11 @@ Scheduling:
   and only a later reply to that card changes them. A pass counts just if the card was due on the
   day of the flashcard that it answers.
 - A grade under 3 lowers the ease as SM-2 does, unless the card's repetitions are already zero and
-  it wasn't due on the day of the flashcard that the reply answers.
-- Failing several copies of a card in one sitting lowers its ease once at most. That's proved where
-  a run's replies to the card all count from the same day. A sitting that's spread over several runs
-  is only tested.
+  it wasn't due on the day of the flashcard that the reply answers, or another failure from the same
+  day has lowered it.
+- The failures that count from one day lower a card's ease once at most, whatever replies are
+  applied between them. The schedule that a run saves has every such day. Reading those back in a
+  later run is only tested.
 - A reply whose Message-ID has been applied changes nothing, and applying the same replies twice
   leaves the schedule as applying them once does.
 - An interval counts from the reply's local date, but never from before its flashcard's day or after

@@ -152,6 +152,7 @@ fn write_sheet(folder: Path, edit contents: Contents, today: Date, now: Moment) 
   spec before = (old contents).schedule
   claim identical(contents.schedule.entries, before.entries)
   claim identical(contents.schedule.applied, before.applied)
+  claim identical(contents.schedule.lowered_on, before.lowered_on)
   claim if before.sheet_days.has(today) { folders.save_flashcards never called }
 
   claim before Sheet.write(numbered, _, _, _, day, _) {
@@ -197,6 +198,7 @@ fn next_batch(
 ) -> List<(Tag, Text)> {
   spec before = old schedule
   claim identical(schedule.entries, before.entries) and identical(schedule.applied, before.applied)
+  claim identical(schedule.lowered_on, before.lowered_on)
 
   // Only a card that's due is written, and not twice in a day.
   claim every (tag, _) in result {

@@ -9,11 +9,27 @@ pub spec data Standing {
   ease: Int,
   reviewed: Date?,
   note: [u8],
+  lowered_on: [Date],
 }
 
-pub spec fn standing_of(entry: Entry?) -> Standing {
-  known = entry
-    else return Standing { repetitions: 0, interval_days: 0, ease: 250, reviewed: none, note: [] }
+// The days whose failures have lowered a card's ease.
+pub spec fn days_lowered(schedule: Schedule, front: Str) -> [Date] {
+  schedule.lowered_on.get(front) else []
+}
+
+pub spec fn standing_in(schedule: Schedule, front: Str) -> Standing {
+  standing_of(schedule.entries.get(front), days_lowered(schedule, front))
+}
+
+pub spec fn standing_of(entry: Entry?, lowered_on: [Date]) -> Standing {
+  known = entry else return Standing {
+    repetitions: 0,
+    interval_days: 0,
+    ease: 250,
+    reviewed: none,
+    note: [],
+    lowered_on,
+  }
 
   Standing {
     repetitions: known.progress.repetitions,
@@ -21,6 +37,7 @@ pub spec fn standing_of(entry: Entry?) -> Standing {
     ease: known.progress.ease.units,
     reviewed: known.reviewed,
     note: known.note.bytes,
+    lowered_on,
   }
 }
 
@@ -31,7 +48,7 @@ pub spec fn is_due_on(card: Standing, day: Date) -> Bool {
 
 // Whether a card's ease is lower than it was.
 pub spec fn is_harder(now: Schedule, before: Schedule, front: Text) -> Bool {
-  standing_of(now.entries.get(front)).ease < standing_of(before.entries.get(front)).ease
+  standing_in(now, front).ease < standing_in(before, front).ease
 }
 
 // What a review says of a card. A grade for one that has left the deck doesn't count.
@@ -53,10 +70,19 @@ pub spec fn rescheduled_to(outcome: Outcome, front: Text) -> Entry? {
 }
 
 // SM-2, counted from the day of the reply. A pass counts only if it answers a card that was due. A
-// failure leaves the ease as it is if the card has no repetitions and wasn't due.
+// failure leaves the ease as it is if the card has no repetitions and wasn't due, or if another
+// from the same day has lowered it.
 spec fn graded(card: Standing, answer: Answer, review: Review) -> Standing {
   grade = answer.grade
   if grade >= 3 and not is_due_on(card, review.asked) { return card }
+
+  is_spared = (card.repetitions == 0 and not is_due_on(card, review.asked))
+    or card.lowered_on.has(review.answered)
+  ease = if grade < 3 and is_spared {
+    card.ease
+  } else {
+    max(130, card.ease + 10 - (5 - grade) * (8 + (5 - grade) * 2))
+  }
 
   Standing {
     repetitions: if grade < 3 { 0 } else { card.repetitions + 1 },
@@ -67,13 +93,11 @@ spec fn graded(card: Standing, answer: Answer, review: Review) -> Standing {
     } else {
       (card.interval_days * card.ease + 50) / 100
     },
-    ease: if grade < 3 and card.repetitions == 0 and not is_due_on(card, review.asked) {
-      card.ease
-    } else {
-      max(130, card.ease + 10 - (5 - grade) * (8 + (5 - grade) * 2))
-    },
+    ease,
     reviewed: review.answered,
     note: if answer.note.is_empty() { card.note } else { answer.note.bytes },
+    lowered_on: card.lowered_on
+      + if grade < 3 and ease < card.ease { [review.answered] } else { [] },
   }
 }
 
@@ -101,7 +125,7 @@ pub spec fn standing_after(
   count: Int,
   front: Text,
 ) -> Standing {
-  if count <= 0 { return standing_of(start.entries.get(front)) }
+  if count <= 0 { return standing_in(start, front) }
   card = standing_after(start, reviews, count - 1, front)
   if not is_new_at(start, reviews, count - 1) { return card }
   answer = answer_to(reviews[count - 1], front) else return card
@@ -111,6 +135,6 @@ pub spec fn standing_after(
 // Each new review has been applied to its own cards, once and in order, and nothing else has been.
 pub spec fn is_result(end: Schedule, start: Schedule, reviews: [Review]) -> Bool {
   (every id: Text { end.applied.has(id) == is_seen(start, reviews, id) }) and every front: Text {
-    standing_of(end.entries.get(front)) == standing_after(start, reviews, reviews.size, front)
+    standing_in(end, front) == standing_after(start, reviews, reviews.size, front)
   }
 }

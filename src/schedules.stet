@@ -31,6 +31,10 @@ pub type Schedule {
   pub readonly last_written: Map<Text, Date>,
   pub readonly applied: Set<Text>,
   pub readonly sheet_days: Set<Date> = Set(),  // The days whose sheets have been written.
+
+  // The days whose failures have lowered each card's ease. All are kept, since a mailbox with more
+  // replies from any of them may turn up later.
+  pub readonly lowered_on: Map<Text, List<Date>> = Map(),
 }
   // Each reply adds at most 1 to a card's repetitions and ease, so no run can reach these limits,
   // as it could fixed ones. They keep SM-2's arithmetic from overflowing on a damaged file.
@@ -47,7 +51,16 @@ pub type Schedule {
   }
 
   // Only a reply changes a card's progress.
-  claim every method except [apply, apply_all] { identical(@entries, old @entries) }
+  claim every method except [apply, apply_all] {
+    identical(@entries, old @entries) and identical(@lowered_on, old @lowered_on)
+  }
+
+  // A day that has lowered a card's ease is never forgotten.
+  claim every method {
+    every front: Text {
+      every day in days_lowered(old self, front) { days_lowered(self, front).has(day) }
+    }
+  }
 
 spec fn is_within_reach(entries: Map<Text, Entry>, applied: Set<Text>) -> Bool {
   every _, entry in entries { is_within(entry, head_start + applied.size) }
@@ -169,7 +182,7 @@ pub fn Schedule.apply_all(edit self, reviews: [Review]) -> List<Outcome> {
   for at, review in reviews {
     invariant every id: Text { @applied.has(id) == is_seen(old self, reviews[..at], id) }
     invariant every front: Text {
-      standing_of(@entries.get(front)) == standing_after(old self, reviews, at, front)
+      standing_in(self, front) == standing_after(old self, reviews, at, front)
     }
 
     invariant every earlier, outcome in outcomes {
@@ -237,10 +250,10 @@ fn Schedule.apply(edit self, review: Review) -> Outcome {
   // Every card that the reply grades gets its own grade, and no other card changes.
   claim every front: Text {
     if is_new and answer_to(review, front) is some(answer) {
-      standing_of(@entries.get(front))
-        == graded(standing_of((old @entries).get(front)), answer, review)
+      standing_in(self, front) == graded(standing_in(old self, front), answer, review)
     } else {
       rescheduled_to(result, front) is none
+        and days_lowered(self, front) == days_lowered(old self, front)
     }
   }
 
@@ -292,20 +305,40 @@ fn Schedule.apply(edit self, review: Review) -> Outcome {
     invariant every done: Text {
       if effects.get(done) is some(:rescheduled(entry)) and not _rest.has(done) {
         @entries.get(done) == entry
+          and days_lowered(self, done)
+            == days_lowered(old self, done)
+              + if is_lowered_by_failure((old @entries).get(done), entry) {
+                [entry.reviewed]
+              } else {
+                []
+              }
       } else {
         @entries.get(done) == (old @entries).get(done)
+          and days_lowered(self, done) == days_lowered(old self, done)
       }
     }
 
-    if effect is :rescheduled(entry) { @entries[front] = entry }
+    :rescheduled(entry) = effect else continue
+    if is_lowered_by_failure(@entries.get(front), entry) {
+      @lowered_on.get_or_insert(front, []).push(entry.reviewed)
+    }
+
+    @entries[front] = entry
   }
 
   :applied(effects)
 }
 
+// Only a failure leaves a card with no repetitions.
+fn is_lowered_by_failure(before: Entry?, after: Entry) -> Bool {
+  after.progress.repetitions == 0
+    and after.progress.ease < (before?.progress else Progress.new()).ease
+}
+
 // What one mark of a new review does to its card.
 fn Schedule.effect(self, front: Str, mark: Mark, review: Review) -> Effect {
   spec grade = mark.answer.grade
+  spec after = graded(standing_in(self, front), mark.answer, review)
   claim never panics
   claim (result is :left_deck) == not mark.is_in_deck
 
@@ -313,12 +346,12 @@ fn Schedule.effect(self, front: Str, mark: Mark, review: Review) -> Effect {
   claim (result is :not_due)
     == (mark.is_in_deck and grade >= 3 and not @is_due(front, review.asked))
 
-  claim if result is :rescheduled(entry) {
-    standing_of(entry) == graded(standing_of(@entries.get(front)), mark.answer, review)
-  }
+  claim if result is :rescheduled(entry) { standing_of(entry, after.lowered_on) == after }
 
   claim if result is :rescheduled(entry) { is_within(entry, head_start + @applied.size + 1) }
-  claim if result is :rescheduled(entry) and @is_due(front, review.asked) {
+  claim if result is :rescheduled(entry)
+      and @is_due(front, review.asked)
+      and (grade >= 3 or not days_lowered(self, front).has(review.answered)) {
     entry.progress == (@entries.get(front)?.progress else Progress.new()).after(grade)
   }
 
@@ -335,14 +368,23 @@ fn Schedule.effect(self, front: Str, mark: Mark, review: Review) -> Effect {
     last.interval_days * last.ease.units <= calendar_days * last.ease.units
   }
 
-  :rescheduled(reviewed_entry(@entries.get(front), mark.answer, review.answered, was_due))
+  :rescheduled(@reviewed_entry(front, mark.answer, review.answered, was_due))
 }
 
-inline fn reviewed_entry(before: Entry?, answer: Answer, day: Date, was_due: Bool) -> Entry {
+inline fn Schedule.reviewed_entry(
+  self,
+  front: Str,
+  answer: Answer,
+  day: Date,
+  was_due: Bool,
+) -> Entry {
+  before = @entries.get(front)
   last = before?.progress else Progress.new()
 
-  // Failing another copy of a card that has just been failed is still the same lapse.
-  is_same_lapse = last.repetitions == 0 and not was_due
+  // Failing another copy of a card that has just been failed is still the same lapse. So is any
+  // failure from a day that has already lowered its ease.
+  is_same_lapse = not sm2.is_pass(answer.grade)
+    and ((last.repetitions == 0 and not was_due) or @lowered_on.get(front)?.has(day) == true)
   progress = if is_same_lapse { last.restarted() } else { last.after(answer.grade) }
   note = if answer.note.is_empty() { before?.note else "" } else { answer.note }
   Entry { progress, reviewed: day, note }

@@ -115,6 +115,13 @@ test "a day's failures lower the ease once, however they're split among runs" (
   }
 }
 
+test "a failure that finds the ease at its floor doesn't use up its day" {
+  floor = [review("a", 0, 1, 1), review("b", 0, 2, 2), review("c", 0, 3, 3), review("d", 5, 4, 4)]
+  expect after(floor).entries["perro"].progress.ease == 1.4
+  expect after(floor + [review("e", 0, 2, 3)]).entries["perro"].progress.ease == 1.3
+  expect after(floor + [review("e", 0, 1, 2)]).entries["perro"].progress.ease == 1.4
+}
+
 test "the same replies change nothing after a save" (steps: [(Few, Grade, Few, Few)]) {
   reviews = steps.map(((id, grade, asked, delay)) => review("{id}", grade, asked, asked + delay))
   once = after(reviews)

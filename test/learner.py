@@ -46,12 +46,13 @@ class Model:
     def __init__(self):
         self.repetitions, self.interval, self.ease, self.due = 0, 0, Fraction("2.5"), date.min
         self.note, self.times_ease_was_spared = "", 0
+        self.lowered_on = set()
 
     def review(self, grade, note, asked, day):
         was_due = self.due <= asked
         if grade >= 3 and not was_due:
             return
-        keeps_ease = grade < 3 and self.repetitions == 0 and not was_due
+        keeps_ease = grade < 3 and (self.repetitions == 0 and not was_due or day in self.lowered_on)
         if grade < 3:
             self.repetitions, self.interval = 0, 1
         else:
@@ -62,6 +63,8 @@ class Model:
         if keeps_ease:
             self.times_ease_was_spared += self.ease > Fraction("1.3")
         else:
+            if grade < 3 and self.ease > Fraction("1.3"):
+                self.lowered_on.add(day)
             self.ease = max(self.ease + change, Fraction("1.3"))
         self.due = day + timedelta(self.interval)
         self.note = note or self.note
