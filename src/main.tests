@@ -1138,3 +1138,25 @@ test "a sitting that's split between two mailboxes lowers the ease once" with sc
     ]
   })
 }
+
+test "a reply that's joined to another with no line break is reported" with scenarios {
+  with_sheet_of_three(() => {
+    form = each(html("<div>4</div><blockquote>q</blockquote>"), plain("4\n\n> q"))
+    expect_reported(
+      single(mime_reply(1, perro, form)).trim_end() + single(mime_reply(2, gato, plain("0"))),
+      "another message is joined to it, so save each by itself or in a real mbox file",
+    )
+  })
+}
+
+test "a header that's wholly quoted isn't reported as joined" with scenarios {
+  with_sheet_of_three(() => {
+    link = `<a href="mailto:other@example.org">&lt;other@example.org&gt;</a>`
+    form = each(
+      plain("1, the dog\n\n> Message-ID: <other@example.org>\n> Subject: perro\n\nAnn Lee"),
+      html("<div>1, the dog</div><blockquote><pre>\nMessage-ID: {link}\n</pre></blockquote>"),
+    )
+
+    expect_applied(single(mime_reply(1, perro, form)), "perro", 1, "the dog")
+  })
+}
