@@ -76,17 +76,21 @@ test "a reply to a card that has gone is reported, unless it was applied before"
   expect inbox.problems.is_empty() and inbox.seen_before == 1
 }
 
-type Kind = plain | attributed | multipart | folded_id | repeat | flashcard
+type Kind = plain | attributed | html | multipart | folded_id | id_second | repeat | flashcard
 
 fn saved(kind: Kind, id: Str) -> Text {
   message = match kind {
     :plain => reply(id, "")
     :attributed => reply(id, "", body: "4\n\nOn Thursday, Ann wrote:\n> 5")
+    :html => reply(id, "", body: "<div>4</div><blockquote>q</blockquote>")
+      .replace("Subject:", "Content-Type: text/html\nSubject:")
     :multipart => reply(id, "", body: "--{id}\n\n4\n--{id}--")
       .replace("Subject:", "Content-Type: multipart/mixed; boundary={id}\nSubject:")
+    :id_second => reply(id, "").replace("Message-ID:", "To: ann@example.org\nMessage-ID:")
     :folded_id => reply(id, "").replace("Message-ID: ", "message-id:\n ")
     :repeat => reply("applied", "")
-    :flashcard => "Message-ID: <vocab-2027-01-07-aaaa@example.com>\n\nQuestion: gato\n"
+    :flashcard =>
+      "Message-ID: <vocab-2027-01-07-aaaa@example.com>\nSubject: gato\n\nQuestion: gato\n"
   }
 
   message.trim_prefix("From ann\n")
@@ -110,4 +114,18 @@ test "however messages are put in a file, no reply is lost in silence" (messages
 
   is_real_mbox = name == "in" and messages.all(((_, is_marked)) => is_marked)
   if is_real_mbox or messages.size == 1 { expect inbox.problems.is_empty() }
+}
+
+test "a joined reply is reported, however the message before it ends" {
+  first = saved(each(Kind.all), each("r1", "applied"))
+  second = saved(each(Kind.all.filter(kind => kind is not :repeat)), "r2")
+    .replace("boundary=r2", "boundary=r1")
+    .replace("--r2", "--r1")
+  end = each("", " ", "\n", "\n>", "\n> q", "\n--", "\n<blockquote>q", "\n> Message-ID: <r0>")
+  file = (first.trim_end() + end + second).replace("\n", each("\n", "\r\n"))
+
+  var schedule = Schedule.new()
+  _ = schedule.apply_all(reviews_of(reply("applied", "")))
+  inbox = inbox_of(file, deck(), schedule)
+  expect inbox.reviews().is_empty() and inbox.problems.map(each => each.reason) == [joined_reason]
 }

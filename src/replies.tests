@@ -294,6 +294,27 @@ test "a header that's copied into HTML isn't a joined message" {
   expect has_joined_message(message + "Message-ID: <r2@x>\n\n5")
 }
 
+test "however a header is quoted in plain text, it isn't a joined message" {
+  mark = each("> ", ">", ">> ", "  > ", "| ", "  ")
+  id_line = "Message-ID:{each(" ", "\n{mark} ")}<r0@x>"
+  rest = each("", "\n{mark}Subject: perro", "\n{mark}In-Reply-To: <r@x>\n{mark}\n{mark}5")
+  below = each("", "Ann Lee\n", "2: 4\n", "Grade: 4\n", "\nSubject: dogs\n")
+  expect not has_joined_message("{fields}\n4\n\n{mark}{id_line}{rest}\n{below}\n")
+}
+
+test "however a header is quoted in HTML, it isn't a joined message" {
+  id = each("&lt;r0@x&gt;", "&#60;r0@x&#62;", "<b>&lt;r0@x&gt;</b>", `<a href="r0@x">r0@x</a>`)
+  label = each("Message-ID: ", "Message-ID:&nbsp;", "<b>Message-ID:</b> ", "Message-ID:\n ")
+  header = "{each("", "\n")}{label}{id}{each("", "<br>")}\nSubject: perro\n{each("", "\n5\n")}"
+  expect not has_joined_message(fields + html_part("4<blockquote><pre>{header}</pre></blockquote>"))
+}
+
+test "a field that only looks like the start of a joined message isn't one" {
+  unescaped = "4<blockquote>Message-ID: <r0@x>\nSubject: perro{each("", "\n")}</blockquote>\n"
+  expect not has_joined_message(fields + html_part(unescaped))
+  expect not has_joined_message("{fields}\n4\n\nX-Original-Message-ID: <r0@x>\nSubject: perro\n")
+}
+
 test "a damaged reply is refused" {
   expect read("{fields}Content-Transfer-Encoding: base64\n\nNAo*!N\n") fails Unreadable.damaged
   expect read(multipart("mixed", ["\n4"]).trim_suffix("--b--\n")) fails Unreadable.damaged
