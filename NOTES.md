@@ -149,5 +149,8 @@ Cards and files:
 - A message that has another joined to it, as after `cat *.eml`, is reported, and neither is
   applied. The other is known by an unquoted Message-ID field. If the first refers to that id, it's
   taken for a quotation.
+- That field may begin in the middle of a line, even a quoted one, if the first message has no final
+  line break. Then the lines below it, up to a blank one, have to be unquoted and include a Subject,
+  In-Reply-To or References field. In HTML, a field with markup in its value isn't a joined message.
 - A file in a deck's folder can't be a link to a place outside it.
 - A mailbox file is read into memory whole, and is never changed.
