@@ -1,11 +1,7 @@
 # Notes
 
 ## Open questions
-- Is a `<blockquote>` always a quotation? The ticket says to drop the tags and keep the text, which
-  would let a quoted digit be a grade, against rule 1. So its lines count as quoted, even if I only
-  meant to indent them.
-- Does a reply have plain text of its own if that part is empty, or is a footer below its HTML? For
-  now it does, so by rule 13 it's reported as before, and its HTML isn't read.
+None.
 
 ## Rules that must always hold
 1. My grade comes only from my reply's own new text, and never from a quoted message or an attached
@@ -25,7 +21,7 @@
 11. No sheet exceeds the limits under which its cards were chosen.
 12. A reply to a sheet is applied once, in full, or not at all, and never from quoted text.
 13. A reply that has plain text is read from that alone, whatever its HTML says, even if the plain
-    text is unclear.
+    text is unclear, empty or only a footer.
 14. No tag, comment, style or script ever gives a grade or reaches a note.
 
 ## Other rules
@@ -73,7 +69,8 @@ Reading a reply that has no plain text:
   bullets and numbers. References such as `&ntilde;` become their characters.
 - Comments, titles, styles and scripts aren't text. Nor is what's inside `<svg>`, `<template>`,
   `<iframe>`, `<noframes>` or `<noembed>`. Styles aren't applied, so text that one hides is read.
-- Each line inside a `<blockquote>` counts as quoted with `>`. One that isn't closed runs to the end.
+- A `<blockquote>` is always a quotation, and each line inside it counts as quoted with `>`. One
+  that isn't closed runs to the end.
 
 Reading a reply to a sheet, whether sheets are on or off:
 - A grade line is a line of new text that begins with a number and then a colon, or a full stop and

@@ -71,6 +71,8 @@ sheets.json, which says which card had each number on each day.
 - In an HTML reply, a `<blockquote>` counts as quoted, even if your webmail uses one to indent. Any
   other quotation has to be marked as in plain text, such as by an "On … wrote:" line. An `<hr>`
   counts as a rule of dashes.
+- An empty plain part counts as plain text, and so does a plain footer such as a mailing list adds.
+  A reply that has one is reported on every run, and its HTML isn't read.
 - A `<p>` has a blank line below it, so if your webmail makes one of each line, keep a note on its
   grade's line.
 - Every message in a file counts, even a draft or one that's marked as deleted. Thunderbird keeps
@@ -171,10 +173,11 @@ Saving:
   after it has been saved. Holding the lock, and what the disk then holds, are only tested.
 
 ## What's only tested
-REVIEWS.md lists known bugs in some of these.
+REVIEWS.md lists known gaps in some of these.
 - That good replies are accepted, which ones are too doubtful, and that problems are printed.
 - What else ends the new text: a wrapped "On … wrote:" line, other wordings and languages, Outlook's
   quotations, and marked signatures.
+- Noticing a message that's joined to another, even with no line break between them.
 - Finding a reply's HTML body, and telling which parts are attached files.
 - Reading CSV and mbox files, writing the emails, and keeping the schedule between runs. One test
   plays a learner for 120 days against a separate model, and another reads 100,000 replies.

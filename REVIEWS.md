@@ -1,5 +1,8 @@
 # Reviews
 
+The seven numbered bugs below have been fixed, and `(2) 3` directly below a grade is now reported.
+The reviews are left as they were written.
+
 ## 2027-01-07, after HTML replies (a7266b6)
 I ran the built program on about 140 hand-written replies: the quotation styles of several webmails,
 odd HTML, charsets, and nested or attached parts. None came from a real mail program. These gave no
