@@ -1,7 +1,9 @@
 # Notes
 
 ## Open questions
-None.
+- Should a note with a colon be reported too, if a grade line comes after it? An unknown header such
+  as `Kimden: Ann` directly below a grade passes for a note, so an old grade below it is read,
+  against rule 1. For now it isn't reported, since `example: la luna` has to stay a note.
 
 ## Rules that must always hold
 1. My grade comes only from my reply's own new text, and never from a quoted message or an attached

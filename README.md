@@ -72,7 +72,8 @@ sheets.json, which says which card had each number on each day.
   other quotation has to be marked as in plain text, such as by an "On … wrote:" line. An `<hr>`
   counts as a rule of dashes.
 - An empty plain part counts as plain text, and so does a plain footer such as a mailing list adds.
-  A reply that has one is reported on every run, and its HTML isn't read.
+  If that's all the plain text that a reply has, it's reported on every run, and its HTML isn't
+  read.
 - A `<p>` has a blank line below it, so if your webmail makes one of each line, keep a note on its
   grade's line.
 - Every message in a file counts, even a draft or one that's marked as deleted. Thunderbird keeps
@@ -96,7 +97,8 @@ Reading a reply's text:
   If the reply is understood, no grade line of its new text is left out. Telling a grade line from
   other text, and reading its number, are only tested.
 - A reply to a sheet is refused if a grade line of its new text is below an unquoted line that has a
-  colon, and is neither a grade line nor part of a note.
+  colon, and is neither a grade line nor part of a note. Here too, telling a grade line from other
+  text is only tested.
 
 Those proofs know two signs of a quotation: a `>`, which may be indented with spaces or tabs, and an
 "On … wrote:" that's all on one line. Other signs are only tested. So are trimming lines, and that
@@ -175,8 +177,8 @@ Saving:
 ## What's only tested
 REVIEWS.md lists known gaps in some of these.
 - That good replies are accepted, which ones are too doubtful, and that problems are printed.
-- What else ends the new text: a wrapped "On … wrote:" line, other wordings and languages, Outlook's
-  quotations, and marked signatures.
+- What else ends the new text: a wrapped "On … wrote:" line, other wordings and languages, copied
+  From headers, rules of dashes, and marked signatures.
 - Noticing a message that's joined to another, even with no line break between them.
 - Finding a reply's HTML body, and telling which parts are attached files.
 - Reading CSV and mbox files, writing the emails, and keeping the schedule between runs. One test
