@@ -92,8 +92,8 @@ Reading a reply to a sheet, whether sheets are on or off:
   `2:` just above a quotation, or at `2: 4, in 1984` just above a line that ends with a colon. A
   line that begins with a time such as `8:00` doesn't count as a grade line there. Nor does one such
   as `5. jan. 2027 skrev Ann:`, which has a full stop, no clear grade, and a year or a time. Any
-  four digits in a row pass for a year. A line that begins like `(2)` counts as a grade line there,
-  unless it has a year or a time.
+  four digits in a row pass for a year. A note that runs on to such an ending is reported if a line
+  of that begins like `(2)`, and has no year or time.
 
 Writing a sheet:
 - Sheets start off. `vocab sheets` takes `--cards` from 1 to 500 with `--new` from 0 to that, or

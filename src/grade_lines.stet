@@ -66,7 +66,9 @@ pub fn read(text: Str) -> List<Numbered> {
 
   lines = quoting.trimmed_lines(text)
   own = lines[..quoting.own_size(lines)]
-  check_ending(quoting.ending(lines[own.size..]))
+  ending = quoting.ending(lines[own.size..])
+  check_ending(ending)
+  check_last_note(own, ending)
 
   first = own.first_where(line => not is_gap(line)) else fail answers.Unclear.no_own_text
   if not is_grade_line(first) { fail NoGradeLine {} }
@@ -167,10 +169,6 @@ fn read_one(line: Str, below: [Str]) -> Numbered {
 // a real attribution may begin like a grade line too, with "5. jan. 2027" or "8:00".
 fn check_ending(ending: [Str]) {
   for line in ending {
-    if bracketed_number(line) is some(number) and not quoting.has_date(line) {
-      fail BadNumber { number, flaw: :like_attribution }
-    }
-
     (digits, _) = split_number(line) else continue
     after_number = line[digits.size..]
     if is_minutes(after_number) { continue }
@@ -180,6 +178,16 @@ fn check_ending(ending: [Str]) {
     }
 
     fail BadNumber { number: digits, flaw: :like_attribution }
+  }
+}
+
+// A note can also run on to a line that looks like an attribution, as "(2) no idea:" does above a
+// quotation.
+fn check_last_note(own: [Str], ending: [Str]) {
+  last = own.last_where(line => is_gap(line) or is_grade_line(line)) else return
+  (digits, _) = split_number(last) else return
+  if ending.any(line => begins_with_bracketed_number(line) and not quoting.has_date(line)) {
+    fail BadNumber { number: digits, flaw: :runs_on }
   }
 }
 
@@ -218,12 +226,12 @@ fn to_number(digits: Str) -> Int? {
 fn is_gap(line: Str) -> Bool { line.is_empty() or line.starts_with(">") }
 
 fn begins_with_number(line: Str) -> Bool {
-  quoting.begins_with_digit(line) or bracketed_number(line) is not none
+  quoting.begins_with_digit(line) or begins_with_bracketed_number(line)
 }
 
-// The digits of a line that begins as the sheet's own do, with "(2)".
-fn bracketed_number(line: Str) -> Str? {
-  inside = try (line.strip_prefix("(") else line.strip_prefix("（"))
+// As the sheet's own lines do, with "(2)".
+fn begins_with_bracketed_number(line: Str) -> Bool {
+  inside = line.strip_prefix("(") else line.strip_prefix("（") else return false
   (digits, rest) = unicode.split_prefix_where(inside, unicode.is_digit)
-  if not digits.is_empty() and rest.chars.first() is some(')' | '）') { digits } else { none }
+  not digits.is_empty() and rest.chars.first() is some(')' | '）')
 }

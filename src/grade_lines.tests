@@ -40,7 +40,7 @@ test "a note can't run on to a line that begins with a digit" {
 }
 
 test "a number in round brackets counts as a digit there, and other brackets don't" {
-  line = each("(2) 3", "(12)", "(2)3", "（２）３")
+  line = each("(2) 3", "(12)", "(2)3", "（２）３", "(1) @:", "(2) no idea:\n> (2) gato")
   expect read("4: 5\n{each("", "easy\n")}{line}") fails BadNumber { number: "4", flaw: :runs_on }
   expect given("4: 5\n\n{line}") == ["4=5"]
 
