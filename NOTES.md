@@ -1,13 +1,10 @@
 # Notes
 
-## Open questions
-- Should a note with a colon be reported too, if a grade line comes after it? An unknown header such
-  as `Kimden: Ann` directly below a grade passes for a note, so an old grade below it is read,
-  against rule 1. For now it isn't reported, since `example: la luna` has to stay a note.
-
 ## Rules that must always hold
 1. My grade comes only from my reply's own new text, and never from a quoted message or an attached
-   file. A digit in a quoted line, or below an "On … wrote:" line, is never read as a grade.
+   file. A digit in a quoted line, or below an "On … wrote:" line, is never read as a grade. A
+   quotation has to have some sign, and a line with a colon directly below a grade isn't one: it's a
+   note, as README.md's limits say.
 2. A card's ease never goes below 1.3.
 3. A grade under 3 always sets the card's repetitions to zero and its interval to one day.
 4. A reply whose Message-ID has been applied changes nothing, so running the tool twice on the same
