@@ -1,4 +1,4 @@
-fn january(day: Int) -> Date { Date.of(2027, 1, day) else panic("that's a date") }
+import ./samples { january }
 
 fn deck(row: Str = "perro,dog") -> Deck {
   decks.parse("test", "front,back\n{row}\n") catch _ { panic("that's a deck") }

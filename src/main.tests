@@ -5,6 +5,7 @@ import server/scenarios {
   CommandResult, check_all_or_nothing, check_concurrent, read_file, remove_file, run_command,
   write_file,
 }
+import ./samples { SavedCard, html, multipart, plain, schedule_json }
 
 const settings = `{"deck_id":"test","to":"ann@example.org","from":"cards@example.com"}`
 const cards = "front,back\nperro,dog\nniño,child\n"
@@ -167,21 +168,15 @@ test "a folder with no deck is refused" with scenarios {
   })
 }
 
-fn schedule_with(repetitions: Str, interval_days: Str, ease: Str) -> Text {
-  progress =
-    `{"repetitions":` + repetitions + `,"interval_days":` + interval_days + `,"ease":` + ease
-  `{"entries":{"perro":{"progress":`
-    + progress
-    + `},"reviewed":"2027-01-01","note":""}},"last_written":{},"applied":[]}`
-}
-
 test "a number that's out of range in the schedule stops the run" with scenarios {
   with_deck(() => {
-    damaged = each(
-      schedule_with(each("9223372036854775807", "1000001", "-1"), "6", "2.5"),
-      schedule_with("2", each("9223372036854775807", "7000000000001", "0"), "2.5"),
-      schedule_with("2", "6", each("92233720368547758.07", "1000000.01", "1.29")),
-    )
+    damaged = schedule_json([
+      each(
+        SavedCard { front: "perro", repetitions: each(Int.max_value(), 1_000_001, -1) },
+        SavedCard { front: "perro", interval_days: each(Int.max_value(), 7_000_000_000_001, 0) },
+        SavedCard { front: "perro", ease: each("92233720368547758.07", "1000000.01", "1.29") },
+      ),
+    ])
 
     write_file("es/schedule.json", damaged)
     write_file("in", reply("a", perro, 7, "5"))
@@ -194,7 +189,14 @@ test "a number that's out of range in the schedule stops the run" with scenarios
 
 test "the largest numbers that are read can be reviewed, saved and read again" with scenarios {
   with_deck(() => {
-    write_file("es/schedule.json", schedule_with("1000000", "2900000", "1000000"))
+    largest = SavedCard {
+      front: "perro",
+      repetitions: 1_000_000,
+      interval_days: 2_900_000,
+      ease: "1000000",
+    }
+
+    write_file("es/schedule.json", schedule_json([largest]))
     write_file("in", reply("a", perro, 7, "5").replace("vocab-2027-01-07", "vocab-9999-12-31"))
     expect run_command("run es in --today 9999-12-31").stdout.lines()[0]
       == "perro: grade 5, next due after 9999"
@@ -291,13 +293,11 @@ test "a late reply counts from its own day, and its card is next written as prin
 
 test "one lapse lowers the ease once, and the next lowers it again" with scenarios {
   with_deck(() => {
-    known = `{"progress":{"repetitions":2,"interval_days":6,"ease":2.5},`
-      + `"reviewed":"2027-01-01","note":""}`
     write_file("es/cards.csv", "front,back\nperro,dog\ngato,cat\n")
-    write_file(
-      "es/schedule.json",
-      `{"entries":{"perro":` + known + `,"gato":` + known + `},"last_written":{},"applied":[]}`,
-    )
+    write_file("es/schedule.json", schedule_json([
+      SavedCard { front: "perro" },
+      SavedCard { front: "gato" },
+    ]))
 
     write_file(
       "in",
@@ -702,23 +702,16 @@ test "whatever fails, a reply to a sheet is applied in full or not at all" with 
 
 // The owner's example, in which a deck is on its way when sheets are turned on.
 fn with_example(scene: fn()) {
-  entries = [
-    ("perro", 2, 6, "2.5", 1, ""),
-    ("gato", 1, 1, "2.5", 4, "like gateau"),
-    ("casa", 1, 1, "2.36", 6, ""),
-    ("libro", 2, 6, "2.5", 3, ""),
-  ].map(((front, repetitions, interval, ease, day, note)) => """
-    "{front}": \{
-      "progress": \{"repetitions": {repetitions}, "interval_days": {interval}, "ease": {ease}},
-      "reviewed": "2027-01-0{day}", "note": "{note}"}
-    """)
+  schedule = schedule_json([
+    SavedCard { front: "perro" },
+    SavedCard { front: "gato", repetitions: 1, interval_days: 1, reviewed: 4, note: "like gateau" },
+    SavedCard { front: "casa", repetitions: 1, interval_days: 1, ease: "2.36", reviewed: 6 },
+    SavedCard { front: "libro", reviewed: 3 },
+  ])
 
   with_deck(() => {
     write_words("perro gato mesa casa libro agua sol luna")
-    write_file(
-      "es/schedule.json",
-      `{"last_written":{},"applied":[],"entries":{` + entries.join(",") + "}}",
-    )
+    write_file("es/schedule.json", schedule)
     expect run_command("sheets es --cards 4 --new 2")
       == CommandResult { stdout: "Sheets are on: 4 in all, 2 new.\n" }
     scene()
@@ -845,12 +838,6 @@ fn mime_reply(minute: Int, topic: Str, form: Str) -> Text {
     """
 }
 
-fn html(source: Str) -> Text { "Content-Type: text/html; charset=utf-8\n\n{source}" }
-
-fn multipart(kind: Str, parts: [Str]) -> Text {
-  "Content-Type: multipart/{kind}; boundary=b\n\n{parts.map(part => "--b\n{part}\n").join("")}--b--"
-}
-
 const html_attribution = "<div>On Thu, Jan 7, 2027 at 8:00 AM Flashcards &lt;"
   + `<a href="mailto:a@example.org">a@example.org</a>&gt; wrote:<br></div>`
 
@@ -935,12 +922,11 @@ test "HTML replies to a sheet are applied" with scenarios {
 test "plain text outranks HTML, and unclear or attached HTML is reported" with scenarios {
   with_deck(() => {
     write_words("perro gato casa mesa")
-    plain = "Content-Type: text/plain\n\n"
     attached = "Content-Disposition: attachment; filename=page.html\n" + html("<p>5</p>")
     write_file(
       "in",
-      mime_reply(1, perro, multipart("alternative", ["{plain}2", html("<p>5</p>")]))
-        + mime_reply(2, gato, multipart("alternative", ["{plain}five", html("<p>5</p>")]))
+      mime_reply(1, perro, multipart("alternative", [plain("2"), html("<p>5</p>")]))
+        + mime_reply(2, gato, multipart("alternative", [plain("five"), html("<p>5</p>")]))
         + mime_reply(3, casa, multipart("mixed", [attached]))
         + mime_reply(4, mesa, html("<div>4<span>.5</span></div>"))
         + mime_reply(5, mesa, html("<div>4</div><div>2</div>"))
@@ -973,8 +959,6 @@ fn with_sheet_of_three(scene: fn()) {
     scene()
   })
 }
-
-fn plain(text: Str) -> Text { "Content-Type: text/plain; charset=utf-8\n\n{text}" }
 
 // Expects the one reply in the file to give just this grade and note.
 fn expect_applied(file: Str, front: Str, grade: Int, note: Str = "") {
@@ -1057,9 +1041,8 @@ test "a colon is harmless in a note, in a quotation, or below the last grade" wi
 
 // A saved web page, which has this text as both plain text and HTML.
 fn attached_page(text: Str) -> Text {
-  "Content-Type: multipart/alternative; boundary=c\n"
-    + "Content-Disposition: attachment; filename=old.mht\n\n"
-    + "--c\n{plain(text)}\n--c\n{html(text)}\n--c--"
+  "Content-Disposition: attachment; filename=old.mht\n"
+    + multipart("alternative", [plain(text), html(text)], "c")
 }
 
 test "the parts of an attached file aren't read" with scenarios {

@@ -1,5 +1,5 @@
 import codec
-import time
+import ./samples { html, january, multipart, plain }
 
 const id_field = "Message-ID: <r1@example.org>\n"
 const reply_field = "In-Reply-To: <vocab-2027-01-07-aaaa@example.com>\n"
@@ -15,23 +15,13 @@ fn card_of(extra_fields: Str) -> Text? {
   id
 }
 
-fn multipart(kind: Str, parts: [Str]) -> Text { fields + nested(kind, "b", parts) }
-
-fn nested(kind: Str, boundary: Str, parts: [Str]) -> Text {
-  body = parts.map(part => "--{boundary}\n{part}\n").join("")
-  "Content-Type: multipart/{kind}; boundary={boundary}\n\n{body}--{boundary}--\n"
-}
-
-fn html_part(source: Str) -> Text { "Content-Type: text/html\n\n{source}" }
-
 const picture = "Content-Type: image/gif\nContent-ID: <logo>\n\nGIF89a"
 
 test "a plain reply is read" {
-  thursday = time.Date.of(2027, 1, 7) else panic("that's a date")
   expect read("{fields}Date: Thu, 7 Jan 2027 10:00:00 +0100\n\n4 easy\n\n> 2\n") == Reply {
     message_id: "r1@example.org",
-    asked: thursday,
-    sent: thursday.start_of_day() + 9h,
+    asked: january(7),
+    sent: january(7).start_of_day() + 9h,
     content: :card("aaaa", Answer { grade: 4, note: "easy" }),
   }
 }
@@ -56,44 +46,47 @@ test "text is decoded before quotations are looked for" {
 }
 
 test "HTML and attachments aren't read if there's plain text" {
-  html = "Content-Type: text/html\n\n5"
+  page = html("5")
   file = "Content-Disposition: {each("inline", "attachment")}; filename=old.txt\n\n5"
   attached = "Content-Type: message/rfc822\n\nSubject: old\n\n5"
-  expect answer_of(multipart("alternative", ["\n1", html])) == Answer { grade: 1, note: "" }
-  expect read(multipart("mixed", ["\n> quoted", file, attached])) fails answers.Unclear.no_own_text
-  expect read(multipart("mixed", [html, "\n5"])) fails Unreadable.no_plain_text
+  expect answer_of(fields + multipart("alternative", ["\n1", page]))
+    == Answer { grade: 1, note: "" }
+  expect read(
+    fields + multipart("mixed", ["\n> quoted", file, attached])
+  ) fails answers.Unclear.no_own_text
+  expect read(fields + multipart("mixed", [page, "\n5"])) fails Unreadable.no_plain_text
 }
 
 test "HTML makes no difference to plain text, however unclear that is" {
-  html = each(html_part("5"), "Content-Transfer-Encoding: base64\n" + html_part("NAo*!N"))
-  plain = "Content-Type: text/plain\n\n"
+  page = each(html("5"), "Content-Transfer-Encoding: base64\n" + html("NAo*!N"))
   kind = each("alternative", "mixed")
-  expect answer_of(multipart(kind, ["{plain}1", html])) == Answer { grade: 1, note: "" }
-  expect read(multipart(kind, ["{plain}five", html])) fails answers.Unclear.no_grade
-  expect read(multipart(kind, [plain + each("", "> 4"), html])) fails answers.Unclear.no_own_text
-  expect read(multipart(kind, [
-    "Content-Transfer-Encoding: base64\n\nNAo*!N",
-    html,
-  ])) fails Unreadable.damaged
-  expect answer_of(multipart("alternative", [html, "{plain}1"]))?.grade == 1
+  expect answer_of(fields + multipart(kind, [plain("1"), page])) == Answer { grade: 1, note: "" }
+  expect read(fields + multipart(kind, [plain("five"), page])) fails answers.Unclear.no_grade
+  expect read(
+    fields + multipart(kind, [plain(each("", "> 4")), page])
+  ) fails answers.Unclear.no_own_text
+  expect read(
+    fields + multipart(kind, ["Content-Transfer-Encoding: base64\n\nNAo*!N", page])
+  ) fails Unreadable.damaged
+  expect answer_of(fields + multipart("alternative", [page, plain("1")]))?.grade == 1
 }
 
 test "HTML is read if there's no plain text, whatever comes with it" {
-  html = html_part("<div><b>4</b>, ni&ntilde;o</div>")
+  page = html("<div><b>4</b>, ni&ntilde;o</div>")
   disposition = "Content-Disposition: {each("inline", "attachment")}; filename=old\n"
   other = each(
     picture,
     "{disposition}\n5",
-    disposition + html_part("5"),
+    disposition + html("5"),
     "Content-Type: message/rfc822\n\nSubject: old\n\n5",
   )
 
   message = each(
-    fields + html,
-    multipart("alternative", [html]),
-    multipart("related", [html, other]),
-    multipart("mixed", [other, html]),
-    multipart("mixed", [nested("related", "c", [html, picture]), other]),
+    fields + page,
+    fields + multipart("alternative", [page]),
+    fields + multipart("related", [page, other]),
+    fields + multipart("mixed", [other, page]),
+    fields + multipart("mixed", [multipart("related", [page, picture], "c"), other]),
   )
 
   expect answer_of(message) == Answer { grade: 4, note: "niño" }
@@ -102,17 +95,16 @@ test "HTML is read if there's no plain text, whatever comes with it" {
 test "an attached HTML file is never read" {
   disposition = each("attachment", "Attachment; filename=a", "inline; filename*=unknown''a")
   file = each(
-    "Content-Disposition: {disposition}\n" + html_part("5"),
-    "Content-Disposition: {disposition}\n" + nested("related", "c", [html_part("5")]),
+    "Content-Disposition: {disposition}\n" + html("5"),
+    "Content-Disposition: {disposition}\n" + multipart("related", [html("5")], "c"),
     "Content-Type: text/html; name=a.html\n\n5",
-    "Content-Type: message/rfc822\n\n" + html_part("5"),
+    "Content-Type: message/rfc822\n\n" + html("5"),
   )
 
-  expect read(each(fields + file, multipart("mixed", [
-    picture,
-    file,
-  ]))) fails Unreadable.no_plain_text
-  expect answer_of(multipart("mixed", [html_part("1"), file])) == Answer { grade: 1, note: "" }
+  expect read(
+    each(fields + file, fields + multipart("mixed", [picture, file]))
+  ) fails Unreadable.no_plain_text
+  expect answer_of(fields + multipart("mixed", [html("1"), file])) == Answer { grade: 1, note: "" }
 }
 
 table FileMark | field: Str {
@@ -129,11 +121,11 @@ type Contents = plain | html | message | parts(Container, List<Contents>)
 fn old_part(contents: Contents, depth: Int) -> Text {
   match contents {
     :plain => "Content-Type: text/plain\n\n2: 0"
-    :html => html_part("2: 0")
+    :html => html("2: 0")
     :message => "Content-Type: message/rfc822\n\nSubject: old\n\n2: 0"
     :parts(container, inner) => {
       parts = (inner + [:plain]).map(part => old_part(part, depth + 1))
-      nested(container.name, "file{depth}.", parts.map(part => part[..]))
+      multipart(container.name, parts.map(part => part[..]), "file{depth}.")
     }
   }
 }
@@ -142,10 +134,11 @@ fn old_part(contents: Contents, depth: Int) -> Text {
 test "attached files make no difference to a reply, whatever they hold and wherever they are" (
   steps: List<(Container, FileMark, Contents, Bool)>,
 ) {
-  var body = each("Content-Type: text/plain\n\n1: 4" + "", html_part("1: 4"))
+  var body = each("Content-Type: text/plain\n\n1: 4" + "", html("1: 4"))
   for at, (container, mark, contents, is_before) in steps {
     file = mark.field + old_part(contents, 0)
-    body = nested(container.name, "own{at}.", if is_before { [file, body] } else { [body, file] })
+    body =
+      multipart(container.name, if is_before { [file, body] } else { [body, file] }, "own{at}.")
   }
 
   message = fields.replace("aaaa", "sheet-test") + body
@@ -159,8 +152,8 @@ test "attached files make no difference to a reply, whatever they hold and where
 
 fn reply_with_file(depth: Int) -> Text {
   var file = "\n0"
-  for level in 0..depth { file = nested("mixed", "file{level}.", [file]) }
-  multipart("mixed", [FileMark.named.field + file, "\n4"])
+  for level in 0..depth { file = multipart("mixed", [file], "file{level}.") }
+  fields + multipart("mixed", [FileMark.named.field + file, "\n4"])
 }
 
 test "a deep file gives no grade, and a reply that's nested over 100 deep is refused" {
@@ -170,7 +163,7 @@ test "a deep file gives no grade, and a reply that's nested over 100 deep is ref
 
 test "a file that's shown inline doesn't hide the text around it" {
   file = each(FileMark.all).field + "\n0"
-  expect answer_of(multipart("mixed", [file, "\n4", file, "\neasy"]))
+  expect answer_of(fields + multipart("mixed", [file, "\n4", file, "\neasy"]))
     == Answer { grade: 4, note: "easy" }
 }
 
@@ -185,15 +178,13 @@ test "HTML is decoded before its tags are looked for" {
 }
 
 test "HTML that a picture splits is read as one text" {
-  expect answer_of(multipart("mixed", [html_part("4"), picture, html_part("easy")]))
+  expect answer_of(fields + multipart("mixed", [html("4"), picture, html("easy")]))
     == Answer { grade: 4, note: "easy" }
 
   start = each("<blockquote>", "On Monday, Ann wrote:", "<!--", "<style>")
-  expect read(multipart("mixed", [
-    html_part(start),
-    picture,
-    html_part("5"),
-  ])) fails answers.Unclear.no_own_text
+  expect read(
+    fields + multipart("mixed", [html(start), picture, html("5")])
+  ) fails answers.Unclear.no_own_text
 }
 
 test "what's quoted in HTML gives no grade and no note" {
@@ -206,11 +197,11 @@ test "what's quoted in HTML gives no grade and no note" {
     "<hr><div><b>From:</b> Ann<br>\n<b>Sent:</b> Monday</div><div>5</div>",
   )
 
-  expect read(fields + html_part(quotation)) fails answers.Unclear.no_own_text
-  expect answer_of(fields + html_part("2{quotation}Ann")) == Answer { grade: 2, note: "" }
+  expect read(fields + html(quotation)) fails answers.Unclear.no_own_text
+  expect answer_of(fields + html("2{quotation}Ann")) == Answer { grade: 2, note: "" }
 
   to_sheet = fields.replace("aaaa", "sheet-test")
-  expect read(to_sheet + html_part("1: 2" + quotation.replace("5<", "2: 5<")))?.content
+  expect read(to_sheet + html("1: 2" + quotation.replace("5<", "2: 5<")))?.content
     == :sheet("test", [Numbered { number: 1, answer: Answer { grade: 2, note: "" } }])
 }
 
@@ -241,7 +232,7 @@ fn laid_out(lines: [Str], layout: Layout) -> Text {
     if line == "---" { "<hr>" } else { "<{tag}>{line.replace("<", "&lt;")}<br></{tag}>" }
   })
 
-  html_part(blocks.join(""))
+  html(blocks.join(""), has_charset: false)
 }
 
 test "however an earlier reply's header is copied, its grades don't count" (wraps: List<Wrap>) {
@@ -273,7 +264,7 @@ test "however an earlier reply's header is copied, its grades don't count" (wrap
 
 test "a quotation goes on into the next part" {
   parts: [Str] = ["\nOn Monday, Ann wrote:", "Content-Type: image/png\n\nx", "\n5"]
-  expect read(multipart("mixed", parts)) fails answers.Unclear.no_own_text
+  expect read(fields + multipart("mixed", parts)) fails answers.Unclear.no_own_text
 }
 
 test "a quoted or attached message isn't a joined one" {
@@ -283,13 +274,15 @@ test "a quoted or attached message isn't a joined one" {
   expect not has_joined_message("{fields}\n4\n\n> Message-ID: <r0@x>\n> 5\n")
 
   attached = "Content-Type: message/rfc822\n\nMessage-ID: <r0@x>\n\n5"
-  expect not has_joined_message(multipart("mixed", ["\n4", attached]))
-  expect has_joined_message(multipart("mixed", ["\n4", attached]) + "Message-ID: <r2@x>\n\n5")
+  expect not has_joined_message(fields + multipart("mixed", ["\n4", attached]))
+  expect has_joined_message(
+    fields + multipart("mixed", ["\n4", attached]) + "Message-ID: <r2@x>\n\n5"
+  )
 }
 
 test "a header that's copied into HTML isn't a joined message" {
   copied = "Message-ID:{each(" ", "\n ")}&lt;vocab-2027-01-07-aaaa@example.com&gt;<br>\n"
-  message = fields + html_part("4<blockquote>From: Ann<br>\n{copied}</blockquote>\n")
+  message = fields + html("4<blockquote>From: Ann<br>\n{copied}</blockquote>\n")
   expect not has_joined_message(message)
   expect has_joined_message(message + "Message-ID: <r2@x>\n\n5")
 }
@@ -306,18 +299,18 @@ test "however a header is quoted in HTML, it isn't a joined message" {
   id = each("&lt;r0@x&gt;", "&#60;r0@x&#62;", "<b>&lt;r0@x&gt;</b>", `<a href="r0@x">r0@x</a>`)
   label = each("Message-ID: ", "Message-ID:&nbsp;", "<b>Message-ID:</b> ", "Message-ID:\n ")
   header = "{each("", "\n")}{label}{id}{each("", "<br>")}\nSubject: perro\n{each("", "\n5\n")}"
-  expect not has_joined_message(fields + html_part("4<blockquote><pre>{header}</pre></blockquote>"))
+  expect not has_joined_message(fields + html("4<blockquote><pre>{header}</pre></blockquote>"))
 }
 
 test "a field that only looks like the start of a joined message isn't one" {
   unescaped = "4<blockquote>Message-ID: <r0@x>\nSubject: perro{each("", "\n")}</blockquote>\n"
-  expect not has_joined_message(fields + html_part(unescaped))
+  expect not has_joined_message(fields + html(unescaped))
   expect not has_joined_message("{fields}\n4\n\nX-Original-Message-ID: <r0@x>\nSubject: perro\n")
 }
 
 test "a damaged reply is refused" {
   expect read("{fields}Content-Transfer-Encoding: base64\n\nNAo*!N\n") fails Unreadable.damaged
-  expect read(multipart("mixed", ["\n4"]).trim_suffix("--b--\n")) fails Unreadable.damaged
+  expect read(fields + multipart("mixed", ["\n4"]).trim_suffix("--b--\n")) fails Unreadable.damaged
 }
 
 test "a reply needs a Message-ID" {

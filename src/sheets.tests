@@ -3,8 +3,7 @@ import smtp
 import extra/mime
 import ./grade_lines
 import ./replies
-
-fn january(day: Int) -> Date { Date.of(2027, 1, day) else panic("that's a date") }
+import ./samples { SavedCard, january, schedule_json }
 
 type Day = Int where 7 <= it <= 11
 type Few = Int where 0 <= it <= 6
@@ -20,19 +19,26 @@ fn deck_of(size: Int) -> Deck {
   decks.parse("test", "front,back\n{rows}") catch _ { panic("that's a deck") }
 }
 
+fn decoded(saved: Str) -> Schedule {
+  json.decode_saved<Schedule>(saved) catch _ { panic("that's a schedule") }
+}
+
 fn schedule_of(cards: [State]) -> Schedule {
-  var entries = List<Text>(), written = List<Text>()
+  var graded = List<SavedCard>(), last_written = List<(Text, Int)>()
   for at, card in reverse cards {
-    written.push("\"{front_at(at)}\":\"{january(if card.is_written { 10 } else { 9 })}\"")
+    front = front_at(at)
+    last_written.push((front, if card.is_written { 10 } else { 9 }))
     due = card.due else continue
-    interval = 1 + at % 6
-    progress = "\{\"repetitions\":{at % 2},\"interval_days\":{interval},\"ease\":2.5}"
-    rest = "\"reviewed\":\"{january(due - interval)}\",\"note\":\"\""
-    entries.push("\"{front_at(at)}\":\{\"progress\":{progress},{rest}}")
+    interval_days = 1 + at % 6
+    graded.push(SavedCard {
+      front,
+      repetitions: at % 2,
+      interval_days,
+      reviewed: due - interval_days,
+    })
   }
 
-  maps = "\"entries\":\{{entries.join(",")}},\"last_written\":\{{written.join(",")}}"
-  json.decode_saved<Schedule>("\{{maps},\"applied\":[]}") catch _ { panic("that's a schedule") }
+  decoded(schedule_json(graded, last_written))
 }
 
 fn chosen(cards: [State], limits: Limits) -> Sheet {
@@ -73,10 +79,7 @@ fn written(fronts: [Text], deck: Deck, schedule: Schedule = Schedule.new()) -> T
 }
 
 fn with_note(front: Str, note: Str) -> Schedule {
-  entry = `{"progress":{"repetitions":1,"interval_days":1,"ease":2.5},"reviewed":"2027-01-01",`
-    + "\"note\":{json.quote(note)}}"
-  saved = "\{\"entries\":\{{json.quote(front)}:{entry}},\"last_written\":\{},\"applied\":[]}"
-  json.decode_saved<Schedule>(saved) catch _ { panic("that's a schedule") }
+  decoded(schedule_json([SavedCard { front, note }]))
 }
 
 test "a sheet has its tag, instructions, the fronts, a gap and the answers" {
