@@ -5,7 +5,7 @@ import server/scenarios {
   CommandResult, check_all_or_nothing, check_concurrent, read_file, remove_file, run_command,
   write_file,
 }
-import ./samples { SavedCard, html, multipart, plain, schedule_json }
+import ./samples { SavedCard, html, january, multipart, plain, schedule_json }
 
 const settings = `{"deck_id":"test","to":"ann@example.org","from":"cards@example.com"}`
 const cards = "front,back\nperro,dog\nniño,child\n"
@@ -28,22 +28,24 @@ const mesa = "7efcc3c153c5"
 const casa = "3f861463bf52"
 const agua = "116058effb1c"
 
-// A reply with an old grade quoted below it. By default it's sent on the flashcard's own day.
-fn reply(id: Str, card_id: Str, day: Int, text: Str, sent: Int? = none) -> Text {
+// A reply in an mbox file, to the email for `topic` on `day` in January. By default it's sent at
+// noon that day. `form` is its Content- fields, a blank line and its body.
+fn mime_reply(id: Str, topic: Str, form: Str, day: Int = 7, sent: Int? = none) -> Text {
   """
     From ann@example.org
     Message-ID: <{id}@example.org>
-    In-Reply-To: <vocab-2027-01-{day.zero_pad(2)}-{card_id}@example.com>
+    In-Reply-To: <vocab-{january(day)}-{topic}@example.com>
     Date: {sent else day} Jan 2027 12:00 +0000
     Subject: Re: a card
-
-    {text}
-
-    On Monday, Ann wrote:
-    > 5
+    {form}
 
 
     """
+}
+
+// A reply with an old grade quoted below it.
+fn reply(id: Str, topic: Str, day: Int, text: Str, sent: Int? = none) -> Text {
+  mime_reply(id, topic, "\n{text}\n\nOn Monday, Ann wrote:\n> 5", day, sent)
 }
 
 test "init starts an empty deck, once" with scenarios {
@@ -371,32 +373,22 @@ test "running twice on the same file gives the same schedule" with scenarios {
 test "a reply that isn't understood is reported, and changes nothing" with scenarios {
   with_deck(() => {
     _ = run_command("run es --today 2027-01-07")
-    saved = read_file("es/schedule.json")
-    write_file("in", reply("a", perro, 7, "").replace("a card", "=?utf-8?Q?=1B[1m=0A?="))
-    expect run_command("run es in --today 2027-01-07") == CommandResult {
-      exit_code: 1,
-      stdout: "Replies: 0 new, 0 seen before, 1 not understood.\n"
-        + "Wrote 0 flashcards for 2027-01-07.\n",
-      stderr: "in:1: skipped \"Re: \u{fffd}[1m\u{fffd}\": "
-        + "it has no new text above the quoted message\n",
-    }
-
-    expect read_file("es/schedule.json") == saved
+    expect_reported(
+      reply("a", perro, 7, "").replace("a card", "=?utf-8?Q?=1B[1m=0A?="),
+      "it has no new text above the quoted message",
+      subject: "Re: \u{fffd}[1m\u{fffd}",
+      flashcards: 0,
+    )
   })
 }
 
 test "an out-of-office reply is reported" with scenarios {
   with_deck(() => {
     write_file("es/cards.csv", "front,back\nperro,dog\n")
-    fields = "From: Ann <ann@example.org>\nAuto-Submitted: auto-replied\n"
-      + "Subject: Re: [vocab-2027-01-07-{perro}]"
-    write_file("in", reply("a", perro, 7, "2 weeks away").replace("Subject: Re: a card", fields))
-    expect run_command("run es in --today 2027-01-07") == CommandResult {
-      exit_code: 1,
-      stdout: "Replies: 0 new, 0 seen before, 1 not understood.\n"
-        + "Wrote 1 flashcard for 2027-01-07.\n",
-      stderr: "in:1: skipped \"Re: [vocab-2027-01-07-{perro}]\": it was sent by a program\n",
-    }
+    subject = "Re: [vocab-2027-01-07-{perro}]"
+    fields = "From: Ann <ann@example.org>\nAuto-Submitted: auto-replied\nSubject: {subject}"
+    message = reply("a", perro, 7, "2 weeks away").replace("Subject: Re: a card", fields)
+    expect_reported(message, "it was sent by a program", subject: subject, flashcards: 1)
   })
 }
 
@@ -420,31 +412,19 @@ test "an earlier message that's copied into an .eml file isn't a reply of its ow
   with_deck(() => {
     (references, reason) = each(
       ("References: <old@x>\n", "it has no new text above the quoted message"),
-      ("", "another message is joined to it, so save each by itself or in a real mbox file"),
+      ("", joined_reason),
     )
 
     own = reply("a", perro, 7, "").replace("Subject:", "{references}Subject:")
     earlier = "From ann Thu Jan 7\nSubject: [vocab-2027-01-07-{perro}]\nMessage-ID: <old@x>\n\n5\n"
-    write_file("in.eml", each(own.bytes, single(own).bytes) + earlier)
-    expect run_command("run es in.eml --today 2027-01-07") == CommandResult {
-      exit_code: 1,
-      stdout: "Replies: 0 new, 0 seen before, 1 not understood.\n"
-        + "Wrote 2 flashcards for 2027-01-07.\n",
-      stderr: "in.eml:1: skipped \"Re: a card\": {reason}\n",
-    }
+    expect_reported(each(own[..], single(own)[..]) + earlier, reason, "in.eml", flashcards: 2)
   })
 }
 
 test "replies that were joined into one message are reported" with scenarios {
   with_deck(() => {
-    write_file("all.mbox", single(reply("a", perro, 7, "4")) + single(reply("b", nino, 7, "1")))
-    expect run_command("run es all.mbox --today 2027-01-07") == CommandResult {
-      exit_code: 1,
-      stdout: "Replies: 0 new, 0 seen before, 1 not understood.\n"
-        + "Wrote 2 flashcards for 2027-01-07.\n",
-      stderr: "all.mbox:1: skipped \"Re: a card\": another message is joined to it, "
-        + "so save each by itself or in a real mbox file\n",
-    }
+    file = single(reply("a", perro, 7, "4")) + single(reply("b", nino, 7, "1"))
+    expect_reported(file, joined_reason, "all.mbox", flashcards: 2)
   })
 }
 
@@ -641,7 +621,6 @@ test "a reply to a sheet is reported whole, with the number that's wrong" with s
   with_sheets("--cards 2 --new 2", () => {
     _ = run_command("run es --today 2027-01-07")
     _ = run_command("run es --today 2027-01-09")
-    saved = read_file("es/schedule.json")
     foreign = "it answers a sheet that this deck didn't write"
     (message, reason) = each(
       (sheet_reply("a", 7, "1: 5\n2: 4\n01: 5"), "number 1 is repeated"),
@@ -657,14 +636,7 @@ test "a reply to a sheet is reported whole, with the number that's wrong" with s
       (sheet_reply("a", 9, "1: 5"), "it answers a flashcard for a day that hasn't come"),
     )
 
-    write_file("in", message)
-    expect run_command("run es in --today 2027-01-07") == CommandResult {
-      exit_code: 1,
-      stdout: "Replies: 0 new, 0 seen before, 1 not understood.\nWrote no sheet for 2027-01-07.\n",
-      stderr: "in:1: skipped \"Re: a card\": {reason}\n",
-    }
-
-    expect read_file("es/schedule.json") == saved
+    expect_reported(message, reason)
   })
 }
 
@@ -824,20 +796,6 @@ test "a sheet that was sent before a crash keeps its numbers" with scenarios {
   })
 }
 
-// `form` is the message's Content- fields, a blank line and its body.
-fn mime_reply(minute: Int, topic: Str, form: Str) -> Text {
-  """
-    From ann@example.org
-    Message-ID: <m{minute}@example.org>
-    In-Reply-To: <vocab-2027-01-07-{topic}@example.org>
-    Date: Thu, 7 Jan 2027 12:{minute.zero_pad(2)}:00 +0000
-    Subject: Re: a card
-    {form}
-
-
-    """
-}
-
 const html_attribution = "<div>On Thu, Jan 7, 2027 at 8:00 AM Flashcards &lt;"
   + `<a href="mailto:a@example.org">a@example.org</a>&gt; wrote:<br></div>`
 
@@ -858,10 +816,10 @@ test "HTML replies to flashcards are applied, once" with scenarios {
 
     write_file(
       "in",
-      mime_reply(1, perro, html(page))
-        + mime_reply(2, gato, html("<!-- 5 --><script>5</script><p>2</p><p>Ann Lee</p>"))
-        + mime_reply(3, casa, html(linked))
-        + mime_reply(4, mesa, with_picture),
+      mime_reply("a", perro, html(page))
+        + mime_reply("b", gato, html("<!-- 5 --><script>5</script><p>2</p><p>Ann Lee</p>"))
+        + mime_reply("c", casa, html(linked))
+        + mime_reply("d", mesa, with_picture),
     )
     expect_run("in --today 2027-01-07", [
       "perro: grade 4, next due 2027-01-08",
@@ -898,8 +856,8 @@ test "HTML replies to a sheet are applied" with scenarios {
       + "<blockquote>(1) perro<br>(2) gato</blockquote>"
     write_file(
       "in",
-      mime_reply(1, "sheet-test", html(page))
-        + mime_reply(2, "sheet-test", html("<pre>4: 5\n3: 3, slow</pre>")),
+      mime_reply("a", "sheet-test", html(page))
+        + mime_reply("b", "sheet-test", html("<pre>4: 5\n3: 3, slow</pre>")),
     )
     expect_run("in --today 2027-01-07", [
       "perro: grade 4, next due 2027-01-08",
@@ -925,12 +883,12 @@ test "plain text outranks HTML, and unclear or attached HTML is reported" with s
     attached = "Content-Disposition: attachment; filename=page.html\n" + html("<p>5</p>")
     write_file(
       "in",
-      mime_reply(1, perro, multipart("alternative", [plain("2"), html("<p>5</p>")]))
-        + mime_reply(2, gato, multipart("alternative", [plain("five"), html("<p>5</p>")]))
-        + mime_reply(3, casa, multipart("mixed", [attached]))
-        + mime_reply(4, mesa, html("<div>4<span>.5</span></div>"))
-        + mime_reply(5, mesa, html("<div>4</div><div>2</div>"))
-        + mime_reply(6, mesa, html("<style>\n4\n</style><div><br></div>")),
+      mime_reply("a", perro, multipart("alternative", [plain("2"), html("<p>5</p>")]))
+        + mime_reply("b", gato, multipart("alternative", [plain("five"), html("<p>5</p>")]))
+        + mime_reply("c", casa, multipart("mixed", [attached]))
+        + mime_reply("d", mesa, html("<div>4<span>.5</span></div>"))
+        + mime_reply("e", mesa, html("<div>4</div><div>2</div>"))
+        + mime_reply("f", mesa, html("<style>\n4\n</style><div><br></div>")),
     )
 
     result = run_command("run es in --today 2027-01-07")
@@ -974,17 +932,33 @@ fn expect_applied(file: Str, front: Str, grade: Int, note: Str = "") {
   expect row.words().list()[5..].join(" ") == note
 }
 
-fn expect_reported(file: Str, reason: Str) {
+// Expects the one reply in the file to be reported, and to change no card. `flashcards` is how many
+// the run still writes, and is none if sheets are on.
+fn expect_reported(
+  file: Str,
+  reason: Str,
+  name: Str = "in",
+  subject: Str = "Re: a card",
+  flashcards: Int? = none,
+) {
   saved = read_file("es/schedule.json")
-  write_file("in", file)
-  expect run_command("run es in --today 2027-01-07") == CommandResult {
+  listed = run_command("list es")
+  write_file(name, file)
+  written = flashcards?.with_noun("flashcard", "flashcards") else "no sheet"
+  expect run_command("run es {name} --today 2027-01-07") == CommandResult {
     exit_code: 1,
-    stdout: "Replies: 0 new, 0 seen before, 1 not understood.\nWrote no sheet for 2027-01-07.\n",
-    stderr: "in:1: skipped \"Re: a card\": {reason}\n",
+    stdout: "Replies: 0 new, 0 seen before, 1 not understood.\nWrote {written} for 2027-01-07.\n",
+    stderr: "{name}:1: skipped \"{subject}\": {reason}\n",
   }
 
-  expect read_file("es/schedule.json") == saved
+  expect run_command("list es") == listed
+
+  // The schedule also says which flashcards were written.
+  if flashcards is none | some(0) { expect read_file("es/schedule.json") == saved }
 }
+
+const joined_reason =
+  "another message is joined to it, so save each by itself or in a real mbox file"
 
 test "an old grade isn't read below a wrapped or capital From header, or an hr" with scenarios {
   with_sheet_of_three(() => {
@@ -997,14 +971,14 @@ test "an old grade isn't read below a wrapped or capital From header, or an hr" 
       ),
     )
 
-    expect_applied(mime_reply(1, "sheet-test", form), "gato", 5, note)
+    expect_applied(mime_reply("a", "sheet-test", form), "gato", 5, note)
   })
 }
 
 test "a flashcard's grade isn't read below an hr" with scenarios {
   with_sheet_of_three(() => {
     expect_reported(
-      mime_reply(1, perro, html("<hr><div>0</div>")),
+      mime_reply("a", perro, html("<hr><div>0</div>")),
       "it has no new text above the quoted message",
     )
   })
@@ -1020,7 +994,7 @@ test "a grade below what may be an unknown header is reported" with scenarios {
     )
 
     expect_reported(
-      mime_reply(1, "sheet-test", form),
+      mime_reply("a", "sheet-test", form),
       "number 1 is below a line with a colon, which may begin a quoted message",
     )
   })
@@ -1029,7 +1003,7 @@ test "a grade below what may be an unknown header is reported" with scenarios {
 test "a colon is harmless in a note, in a quotation, or below the last grade" with scenarios {
   with_sheet_of_three(() => {
     typed = "1: 4\nexample: el perro\n\nthis one was harder\n> (2) gato: cat\n2: 2\n\nTel: 555 0100"
-    write_file("in", mime_reply(1, "sheet-test", plain(typed)))
+    write_file("in", mime_reply("a", "sheet-test", plain(typed)))
     expect run_command("run es in --today 2027-01-07").exit_code == 0
     expect run_command("list es").stdout.lines()[1..] == [
       "perro  2027-01-08         1            1  2.50  example: el perro",
@@ -1053,7 +1027,7 @@ test "the parts of an attached file aren't read" with scenarios {
       (perro, [html("<div>4</div>"), attached_page("0")]),
     )
 
-    expect_applied(mime_reply(1, topic, multipart("mixed", [parts[0], parts[1]])), "perro", 4)
+    expect_applied(mime_reply("a", topic, multipart("mixed", [parts[0], parts[1]])), "perro", 4)
   })
 }
 
@@ -1065,21 +1039,21 @@ test "an unclear grade line above a quotation is reported, whatever its mark" wi
     )
 
     typed = "1. 4\n2{each(".", ":")} {unclear}\n> (2) gato = cat\n3. 5"
-    expect_reported(mime_reply(1, "sheet-test", plain(typed)), "number 2 {reason}")
+    expect_reported(mime_reply("a", "sheet-test", plain(typed)), "number 2 {reason}")
   })
 }
 
 test "an attribution that begins like a grade line is known by its year" with scenarios {
   with_sheet_of_three(() => {
     typed = "3. 4\n\n5. jan. 2027 skrev Ann:\n> 1. 0"
-    expect_applied(mime_reply(1, "sheet-test", plain(typed)), "casa", 4)
+    expect_applied(mime_reply("a", "sheet-test", plain(typed)), "casa", 4)
   })
 }
 
 test "a number in round brackets doesn't become part of a note" with scenarios {
   with_sheet_of_three(() => {
     expect_reported(
-      mime_reply(1, "sheet-test", plain("1: 4\n(2) 3\n(3) 5")),
+      mime_reply("a", "sheet-test", plain("1: 4\n(2) 3\n(3) 5")),
       "number 1 has a note that runs on to a line that begins with a digit",
     )
   })
@@ -1126,8 +1100,8 @@ test "a reply that's joined to another with no line break is reported" with scen
   with_sheet_of_three(() => {
     form = each(html("<div>4</div><blockquote>q</blockquote>"), plain("4\n\n> q"))
     expect_reported(
-      single(mime_reply(1, perro, form)).trim_end() + single(mime_reply(2, gato, plain("0"))),
-      "another message is joined to it, so save each by itself or in a real mbox file",
+      single(mime_reply("a", perro, form)).trim_end() + single(mime_reply("b", gato, plain("0"))),
+      joined_reason,
     )
   })
 }
@@ -1140,6 +1114,6 @@ test "a header that's wholly quoted isn't reported as joined" with scenarios {
       html("<div>1, the dog</div><blockquote><pre>\nMessage-ID: {link}\n</pre></blockquote>"),
     )
 
-    expect_applied(single(mime_reply(1, perro, form)), "perro", 1, "the dog")
+    expect_applied(single(mime_reply("a", perro, form)), "perro", 1, "the dog")
   })
 }
