@@ -1,6 +1,5 @@
 #!/bin/sh
-# Runs the built program on the longest copied headers, on a reply that has a million Message-IDs,
-# and on one with thousands of attached files.
+# Runs the built program on three kinds of very large reply.
 set -eu
 
 "$PROGRAM" init deck --to ann@example.org
@@ -9,6 +8,7 @@ echo 'perro,dog' >> deck/cards.csv
 "$PROGRAM" run deck --today 2027-01-07
 answers="In-Reply-To: <$(basename deck/outbox/*.eml .eml)@example.org>"
 
+# The longest copied headers.
 awk -v answers="$answers" 'BEGIN {
   print "Message-ID: <wrapped@example.org>\n" answers "\n\n1: 2\n"
   for (n = 0; n < 200000; n++) print "From: my textbook\nchapter two\n"
@@ -18,6 +18,7 @@ awk -v answers="$answers" 'BEGIN {
 }' > wrapped.eml
 "$PROGRAM" run deck wrapped.eml --today 2027-01-07 | grep -F 'perro: grade 2'
 
+# A million quoted Message-IDs, with and without a message joined on.
 awk -v answers="$answers" 'BEGIN {
   print "Message-ID: <ids@example.org>\n" answers "\n\n1: 1\n"
   for (n = 0; n < 500000; n++) print "> Message-ID: <" n "@example.org>"
@@ -28,6 +29,7 @@ cat ids.eml wrapped.eml > joined.eml
 "$PROGRAM" run deck joined.eml --today 2027-01-07 2>&1 | grep -F 'another message is joined to it'
 "$PROGRAM" run deck ids.eml --today 2027-01-07 | grep -F 'perro: grade 1'
 
+# Thousands of attached files.
 awk -v answers="$answers" 'BEGIN {
   print "Message-ID: <files@example.org>\n" answers "\nContent-Type: multipart/mixed; boundary=b\n"
   for (n = 0; n < 4990; n++) {
