@@ -79,6 +79,18 @@ test "a reply isn't cut short at a grade line that looks like an attribution" {
   expect given("1: 4, in 1984\n2: 3, at 10:30\n\nOn Monday, Ann wrote:").size == 2
 }
 
+test "of several flaws, those at the end of the new text are given first, and a colon last" {
+  no_grade = "has no grade from 0 to 5 on its line"
+  runs_on = "has a note that runs on to a line that begins with a digit"
+  expect problem("Hello\n1: 4\n(2) in doubt, ask ann@example.org\n3:") == "number 3 {no_grade}"
+  expect problem("{each("", "Hello\n", "1: 9\n")}2: {each(4, 9)}\n(3) no idea:\n> (3) casa")
+    == "number 2 {runs_on}"
+  expect read("Hello\n1: 9") fails NoGradeLine {}
+  expect problem("1: 9\n2 3") == "number 1 {no_grade}"
+  expect problem("1: 4\n2 3\n3: 9") == "number 1 {runs_on}"
+  expect problem("1: 4\n\nKimden: Ann\n2: 4\n3: 9") == "number 3 {no_grade}"
+}
+
 test "a note that only resembles a wrapped header is kept" {
   end = each("", "\n> Question: perro", "\nOn Monday, Ann wrote:", "\n\nTel: 555 0100")
   note = "From: my textbook\nchapter two"

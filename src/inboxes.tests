@@ -76,6 +76,15 @@ test "a reply to a card that has gone is reported, unless it was applied before"
   expect inbox.problems.is_empty() and inbox.seen_before == 1
 }
 
+test "a header that's too long to read still gives its subject and its Message-ID" {
+  padded = reply("a", "").replace("Message-ID:", "X-Pad: {"a".repeat(1 << 20)}\nMessage-ID:")
+  var schedule = Schedule.new()
+  expect inbox_of(padded, deck(), schedule).problems.map(each => each.subject) == ["Re: perro"]
+
+  _ = schedule.apply_all(reviews_of(reply("a", "")))
+  expect inbox_of(padded, deck(), schedule).seen_before == 1
+}
+
 type Kind = plain | attributed | html | multipart | folded_id | id_second | repeat | flashcard
 
 fn saved(kind: Kind, id: Str) -> Text {

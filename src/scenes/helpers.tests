@@ -15,6 +15,8 @@ pub const nueve = "b7ce47e5afbe"
 pub const mesa = "7efcc3c153c5"
 pub const casa = "3f861463bf52"
 pub const agua = "116058effb1c"
+pub const sol = "5e073d1f6c50"
+pub const luna = "695351e16a53"
 
 pub const joined_reason =
   "another message is joined to it, so save each by itself or in a real mbox file"

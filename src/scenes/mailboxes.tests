@@ -1,9 +1,9 @@
 // Mailbox files, and messages that are joined or copied into others.
 import server/scenarios { CommandResult, read_file, run_command, write_file }
-import ../samples { html, plain }
+import ../samples { html, multipart, plain }
 import ./helpers {
-  expect_applied, expect_reported, gato, joined_reason, mime_reply, nino, perro, reply, single,
-  with_deck, with_sheet_of_three,
+  casa, expect_applied, expect_reported, gato, joined_reason, mime_reply, nino, perro, reply,
+  single, with_deck, with_sheet_of_three,
 }
 
 test "a missing mailbox stops the run before anything changes" with scenarios {
@@ -63,5 +63,21 @@ test "a header that's wholly quoted isn't reported as joined" with scenarios {
     )
 
     expect_applied(single(mime_reply("a", perro, form)), "perro", 1, "the dog")
+  })
+}
+
+test "a reply that's joined on at a closing boundary is reported" with scenarios {
+  with_sheet_of_three(() => {
+    first = single(mime_reply("a", casa, multipart("mixed", ["\n5"]))).trim_end() + ""
+    expect_reported(first + single(mime_reply("b", perro, plain("0"))), joined_reason, "joined.eml")
+  })
+}
+
+test "a reply may quote its flashcard's Message-ID as a link" with scenarios {
+  with_sheet_of_three(() => {
+    id = "vocab-2027-01-07-{casa}@example.com"
+    quoted = "Message-ID: <a href=\"mailto:{id}\">&lt;{id}&gt;</a>"
+    form = html("<div>2, a flat hill</div><blockquote><pre>\n{quoted}\n</pre></blockquote>")
+    expect_applied(single(mime_reply("a", casa, form)), "casa", 2, "a flat hill")
   })
 }

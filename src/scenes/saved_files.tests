@@ -58,3 +58,13 @@ test "the largest numbers that are read can be reviewed, saved and read again" w
       == "perro  after 9999  2900000000000      1000001  1000000.10"
   })
 }
+
+test "a front that's repeated in another spelling stops the run, with its line" with scenarios {
+  with_deck(() => {
+    write_file("es/cards.csv", "front,back\ncafé,coffee\nperro,dog\n cafe\u{301} ,a coffee\n")
+    write_file("in", reply("a", perro, 7, "5"))
+    result = run_command("run es in --today 2027-01-07")
+    expect result.exit_code == 2 and result.stdout == "" and result.stderr.contains("line 4")
+    expect read_file("es/schedule.json") is none
+  })
+}

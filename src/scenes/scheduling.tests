@@ -1,7 +1,9 @@
 // When replies count from, and what they do to a card's progress.
 import server/scenarios { CommandResult, read_file, run_command, write_file }
 import ../samples { SavedCard, schedule_json }
-import ./helpers { expect_run, flashcard_path, gato, nino, perro, reply, with_deck }
+import ./helpers {
+  casa, expect_run, flashcard_path, gato, luna, mesa, nino, perro, reply, sol, with_deck,
+}
 
 test "a late reply counts from its own day, and its card is next written as printed"
     with scenarios {
@@ -128,6 +130,60 @@ test "a sitting that's split between two mailboxes lowers the ease once" with sc
     expect run_command("list es").stdout.lines()[1..] == [
       "perro  2027-01-08         1            0  1.86",
       "niño   2027-01-06         1            0  2.18",
+    ]
+  })
+}
+
+test "replies with odd dates and headers are applied to a spreadsheet's word list" with scenarios {
+  with_deck(() => {
+    rows = "dog;perro;1\ncat;gato;1\nhouse;casa;1\ntable;mesa;2\nsun;sol;2\nmoon;luna;2\n"
+    write_file("es/cards.csv", "\u{feff}Back;Front;Lesson\n{rows}".replace("\n", "\r\n"))
+    schedule = schedule_json([
+      SavedCard { front: "perro", repetitions: 3, interval_days: 15 },
+      SavedCard {
+        front: "luna",
+        repetitions: 1,
+        interval_days: 1,
+        ease: "2.18",
+        reviewed: 17,
+        note: "moon",
+      },
+    ])
+    lowered_on = `, "lowered_on": {"luna": ["2027-01-16"]}}`
+    write_file("es/schedule.json", schedule.trim_suffix("}") + lowered_on)
+
+    undated = "From ann\nMessage-ID: <u@x>\nIn-Reply-To: <other@x>\n"
+      + "References: <vocab-2027-01-16-{gato}@x> <other@x>\nSubject: Re: gato\n\nGrade: ５\n\n"
+    write_file(
+      "in",
+      undated
+        + reply("late", casa, 16, "1, not caza", sent: 25)
+        + reply("half", perro, 16, "4")
+        + reply("again", luna, 15, "0", sent: 16).replace("12:00", "12:05")
+        + reply("slow", mesa, 16, "3", sent: 2)
+        + reply("early", sol, 21, "5", sent: 20),
+    )
+
+    result = run_command("run es in --today 2027-01-20")
+    expect result.exit_code == 1 and result.stderr.contains("a day that hasn't come")
+    expect result.stdout.lines() == [
+      "mesa: grade 3, next due 2027-01-17",
+      "perro: grade 4, next due 2027-02-23",
+      "luna: grade 0, next due 2027-01-17",
+      "casa: grade 1, next due 2027-01-21",
+      "gato: grade 5, next due 2027-01-21",
+      "Replies: 5 new, 0 seen before, 1 not understood.",
+      "Wrote 3 flashcards for 2027-01-20.",
+    ]
+
+    expect run_command("list es").stdout.lines() == [
+      "card   due         interval  repetitions  ease  note",
+      "perro  2027-02-23        38            4  2.50",
+      "gato   2027-01-21         1            1  2.60",
+      "casa   2027-01-21         1            0  1.96  not caza",
+      "mesa   2027-01-17         1            1  2.36",
+      "sol    new",
+      "luna   2027-01-17         1            0  2.18  moon",
     ]
   })
 }

@@ -3,7 +3,7 @@ import server/scenarios { run_command, write_file }
 import ../samples { html, plain }
 import ./helpers {
   cards, expect_applied, expect_reported, mime_reply, reply, sheet_reply, with_sheet_of_three,
-  with_sheets,
+  with_sheets, write_words,
 }
 
 test "a number keeps its card through any edit, and its reply is applied once" with scenarios {
@@ -121,5 +121,53 @@ test "a colon is harmless in a note, in a quotation, or below the last grade" wi
       "gato   2027-01-08         1            0  2.18",
       "casa   new",
     ]
+  })
+}
+
+test "what ends the new text is either passed over or reported, by what it may be" with scenarios {
+  with_sheets("--cards 4 --new 4", () => {
+    write_words("perro gato casa mesa")
+    _ = run_command("run es --today 2027-01-07")
+    typed = [
+      "1: 4\n\n8:05, 7 января 2027 г., Ann <ann@example.org>:\n2: 0",
+      "２：５、easy\nexample: el gato",
+      "3: 3\n\n(4) no idea:\n> (4) mesa",
+      "4: 4\n(1) no idea:\n> (1) perro",
+      "4: 3, in 1984\n1: 5, like this:",
+    ]
+
+    var file = ""
+    for at, text in typed { file.add(mime_reply("a{at}", "sheet-test", plain(text))) }
+    write_file("in", file)
+    result = run_command("run es in --today 2027-01-07")
+    expect result.exit_code == 1
+    expect result.stdout.lines() == [
+      "perro: grade 4, next due 2027-01-08",
+      "gato: grade 5, next due 2027-01-08",
+      "casa: grade 3, next due 2027-01-08",
+      "Replies: 3 new, 0 seen before, 2 not understood.",
+      "Wrote no sheet for 2027-01-07.",
+    ]
+
+    expect result.stderr.lines().map(line => line.cut_text("\": ").1 else line) == [
+      "number 4 has a note that runs on to a line that begins with a digit",
+      "number 4 can't be told from the start of the quoted message",
+    ]
+
+    expect run_command("list es").stdout.lines()[1..] == [
+      "perro  2027-01-08         1            1  2.50",
+      "gato   2027-01-08         1            1  2.60  easy example: el gato",
+      "casa   2027-01-08         1            1  2.36",
+      "mesa   new",
+    ]
+  })
+}
+
+test "a reply with several flaws is reported for the one at its end" with scenarios {
+  with_sheet_of_three(() => {
+    expect_reported(
+      mime_reply("a", "sheet-test", plain("1: 9\n\nKimden: Ann\n2: 4\n3:\n> (3) casa")),
+      "number 3 has no grade from 0 to 5 on its line",
+    )
   })
 }
