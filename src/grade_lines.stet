@@ -34,7 +34,7 @@ BadNumber is Shown {
 // Returns an answer for each grade line, in the order typed.
 pub fn read(text: Str) -> List<Numbered> {
   spec all_lines = quoting.trimmed_lines(text)
-  spec own_lines = all_lines[..quoting.own_size(all_lines)]
+  spec own_lines = quoting.split(all_lines).own
 
   // Each number has the grade on its own line, and that line is new text.
   claim if succeeds {
@@ -65,12 +65,11 @@ pub fn read(text: Str) -> List<Numbered> {
   }
 
   lines = quoting.trimmed_lines(text)
-  own = lines[..quoting.own_size(lines)]
-  ending = quoting.ending(lines[own.size..])
+  quoting.Split { own, ending } = quoting.split(lines)
   check_ending(ending)
   check_last_note(own, ending)
 
-  first = own.first_where(line => not is_gap(line)) else fail answers.Unclear.no_own_text
+  first = own.first_where(line => not quoting.is_gap(line)) else fail answers.Unclear.no_own_text
   if not is_grade_line(first) { fail NoGradeLine {} }
 
   var numbered = List<Numbered>()
@@ -105,9 +104,9 @@ fn check_colons(own: [Str]) {
     if split_number(line) is some((digits, _)) {
       if is_below_colon { fail BadNumber { number: digits, flaw: :below_colon } }
       is_in_note = true
-    } else if is_gap(line) {
+    } else if quoting.is_gap(line) {
       is_in_note = false
-    } else if not is_in_note and (line.contains(":") or line.contains("：")) {
+    } else if not is_in_note and line.chars.any(quoting.is_colon) {
       is_below_colon = true
     }
   }
@@ -152,7 +151,7 @@ fn read_one(line: Str, below: [Str]) -> Numbered {
   (digits, rest) = split_number(line) else panic("it's a grade line")
   number = to_number(digits) else fail BadNumber { number: digits, flaw: :not_on_sheet }
   later = below[..below.find_where(is_grade_line) else below.size]
-  note_lines = later[..later.find_where(is_gap) else later.size]
+  note_lines = later[..later.find_where(quoting.is_gap) else later.size]
   answer = answers.from_lines(rest, later, note_lines) catch e {
     fail BadNumber {
       number: digits,
@@ -184,7 +183,7 @@ fn check_ending(ending: [Str]) {
 // A note can also run on to a line that looks like an attribution, as "(2) no idea:" does above a
 // quotation.
 fn check_last_note(own: [Str], ending: [Str]) {
-  last = own.last_where(line => is_gap(line) or is_grade_line(line)) else return
+  last = own.last_where(line => quoting.is_gap(line) or is_grade_line(line)) else return
   (digits, _) = split_number(last) else return
   if ending.any(line => begins_with_bracketed_number(line) and not quoting.has_date(line)) {
     fail BadNumber { number: digits, flaw: :runs_on }
@@ -210,7 +209,7 @@ fn split_number(line: Str) -> (Str, Str)? {
   mark = try after_number.chars.first()
   rest = after_number[mark.utf8_size()..]
   is_full_stop = mark == '.' and (rest.chars.first() else ' ').is_space()
-  if mark is ':' | '：' or is_full_stop { (digits, quoting.trimmed(rest)) } else { none }
+  if quoting.is_colon(mark) or is_full_stop { (digits, quoting.trimmed(rest)) } else { none }
 }
 
 // Returns none if it's too large. The digits may be in any script, as a grade's may.
@@ -222,8 +221,6 @@ fn to_number(digits: Str) -> Int? {
 
   number
 }
-
-fn is_gap(line: Str) -> Bool { line.is_empty() or line.starts_with(">") }
 
 fn begins_with_number(line: Str) -> Bool {
   quoting.begins_with_digit(line) or begins_with_bracketed_number(line)

@@ -39,6 +39,9 @@ spec fn is_in_paragraph(lines: [Str], at: Int) -> Bool {
   is_new_text(lines, at) and not lines[at].is_empty() and not ends_own_text(lines[at..])
 }
 
+// Whether nothing from the first of these lines on is the learner's.
+spec fn ends_own_text(rest: [Str]) -> Bool { not rest.is_empty() and ending_size(rest) is not none }
+
 // The first line is one ASCII digit, and the rest is blank, quoted or part of an earlier message.
 pub spec fn is_lone_digit(lines: [Str]) -> Bool {
   lines.size > 0
@@ -77,61 +80,46 @@ pub fn own_text(text: Str) -> OwnText {
   claim if is_lone_digit(all_lines) { result.lines == [all_lines[0]] }
 
   lines = trimmed_lines(text)
-  var own = List<Str>()
-  var start = 0, end = 0  // The first paragraph, as far as it has been read.
-  for at, line in lines {
-    invariant every above in lines[..at] { not is_on_wrote(above) }
-    invariant if own.is_empty() {
-      start == end and every above in lines[..at] { above.is_empty() or above.starts_with(">") }
-    }
-
-    invariant if not own.is_empty() {
-      is_first_new_text(lines, start)
-        and start < end <= at
-        and (every inside in start..end { is_in_paragraph(lines, inside) })
-        and (if end == at { own.size == end - start } else { not is_in_paragraph(lines, end) })
-        and lines[start..end].is_prefix_of(own)
-    }
-
-    invariant if is_lone_digit(lines) and at > 0 { own == [lines[0]] }
-
-    if ends_own_text(lines[at..]) { break }
-    if line.is_empty() or line.starts_with(">") { continue }
-    if own.is_empty() {
-      start = at
-      end = at
-    }
-
-    if at == end { end += 1 }
-    own.push(line)
+  own = split(lines).own
+  start = own.find_where(line => not is_gap(line)) else own.size
+  end = start + paragraph_size(own[start..])
+  var typed = copy own[start..end]
+  for line in own[end..] {
+    if not is_gap(line) { typed.push(line) }
   }
 
-  OwnText { lines: own, paragraph_size: end - start }
+  OwnText { lines: typed, paragraph_size: end - start }
 }
 
-// How many lines come before the first that ends the learner's own text.
-pub fn own_size(lines: [Str]) -> Size {
-  claim result <= lines.size
-  claim every line in lines[..result] { not is_on_wrote(line) }
-  claim every at in 0..result { not ends_own_text(lines[at..]) }
-  claim result == lines.size or ends_own_text(lines[result..])
+// `own` is every line above the first that ends the learner's text, even a blank or quoted one.
+// `ending` is the lines that were taken for that end, such as those of a wrapped attribution.
+pub data Split { own: [Str], ending: [Str] }
+
+pub fn split(lines: [Str]) -> Split {
+  spec size = result.own.size
+  claim size <= lines.size and result.own == lines[..size]
+  claim every line in lines[..size] { not is_on_wrote(line) }
+  claim every at in 0..size { not ends_own_text(lines[at..]) }
+  claim size == lines.size or ends_own_text(lines[size..])
 
   for at in 0..lines.size {
-    if ends_own_text(lines[at..]) { return at }
+    if ending_size(lines[at..]) is some(count) {
+      return Split { own: lines[..at], ending: lines[at..at + count] }
+    }
   }
 
-  lines.size
+  Split { own: lines, ending: [] }
 }
 
-// Given the lines after the learner's own, returns the first few that were taken for their end,
-// such as those of a wrapped attribution.
-pub fn ending(rest: [Str]) -> [Str] {
-  for size in 1..=min(max_attribution_lines, rest.size) {
-    if ends_own_text(rest[..size]) { return rest[..size] }
-  }
+// How many lines come before the first gap. A note never goes further than that.
+pub fn paragraph_size(lines: [Str]) -> Size { lines.find_where(is_gap) else lines.size }
 
-  rest.first_items(copied_header_size(rest) else 1)
-}
+pub fn is_gap(line: Str) -> Bool { line.is_empty() or is_quoted(line) }
+
+pub fn is_quoted(line: Str) -> Bool { line.starts_with(">") }
+
+// Chinese and Japanese keyboards type the full-width one.
+pub fn is_colon(c: Char) -> Bool { c is ':' | '：' }
 
 pub fn trimmed_lines(text: Str) -> List<Str> {
   claim result.size == text.lines().size
@@ -156,16 +144,20 @@ pub fn trimmed(line: Str) -> Str {
 
 fn is_invisible(c: Char) -> Bool { c.is_space() or unicode.is_default_ignorable(c) }
 
-// Whether nothing from the first of these lines on is the learner's.
-fn ends_own_text(rest: [Str]) -> Bool {
+// If the learner's text ends above these lines, returns how many of them show that.
+fn ending_size(rest: [Str]) -> Size? {
   require not rest.is_empty()
+  claim if result is some(size) { size <= rest.size }
+  claim if is_on_wrote(rest[0]) { result is not none }
+  claim if rest[0].size == 1 and rest[0][0].is_digit() { result is none }
 
-  claim if rest[0].size == 1 and rest[0][0].is_digit() { not result }
+  if is_divider(rest[0]) or introduces_quotation(rest) { return 1 }
 
-  is_divider(rest[0])
-    or starts_attribution(rest)
-    or introduces_quotation(rest)
-    or copied_header_size(rest) is not none
+  // A From line with an address may begin either, and then the one that ends first counts.
+  match (attribution_size(rest), copied_header_size(rest)) {
+    (some(attribution), some(header)) => min(attribution, header)
+    (attribution, header) => attribution else header
+  }
 }
 
 // A signature's start, or a rule such as "-----Original Message-----".
@@ -175,28 +167,28 @@ fn is_divider(line: Str) -> Bool {
 
 // An attribution is "On … wrote:". In other languages it's known by two of a date, an address and a
 // final colon. Some begin with the day of the month, which would otherwise pass for a grade.
-fn starts_attribution(rest: [Str]) -> Bool {
+fn attribution_size(rest: [Str]) -> Size? {
   require not rest.is_empty()
-  claim if is_on_wrote(rest[0]) { result }
-  claim if rest[0].size == 1 and rest[0][0].is_digit() { not result }
+  claim if is_on_wrote(rest[0]) { result is not none }
+  claim if rest[0].size == 1 and rest[0][0].is_digit() { result is none }
 
   has_when = has_date(rest[0])
   has_who = rest[0].contains("@")
-  if has_when and has_who and rest[0].contains("<") { return true }
+  if has_when and has_who and rest[0].contains("<") { return 1 }
 
   is_english = begins_with_on(rest[0])
   is_stamped = has_when or has_who
-  if not is_english and not is_stamped { return false }
+  if not is_english and not is_stamped { return none }
 
   for at, line in rest.first_items(max_attribution_lines) {
     // A note directly above an attribution isn't the start of it.
-    if at > 0 and (line.is_empty() or first_word(line) == "On") { return false }
+    if at > 0 and (line.is_empty() or first_word(line) == "On") { return none }
     if (is_english and line.contains("wrote:")) or (is_stamped and ends_with_colon(line)) {
-      return true
+      return at + 1
     }
   }
 
-  false
+  none
 }
 
 // An attribution may have neither a date nor an address, as in "Ann wrote:". Then it's known by its
@@ -204,9 +196,9 @@ fn starts_attribution(rest: [Str]) -> Bool {
 fn introduces_quotation(rest: [Str]) -> Bool {
   [line, ..] = rest else return false
   ends_with_colon(line)
-    and not line.starts_with(">")
+    and not is_quoted(line)
     and rest[1..].first_where(below => not below.is_empty()) is some(next)
-    and next.starts_with(">")
+    and is_quoted(next)
     and not begins_with_on(next)
 }
 
@@ -222,7 +214,7 @@ fn first_word(line: Str) -> Str {
   unicode.split_prefix_where(unquoted, c => not is_invisible(c)).0
 }
 
-fn ends_with_colon(line: Str) -> Bool { line.ends_with(":") or line.ends_with("：") }
+fn ends_with_colon(line: Str) -> Bool { line.chars.last() is some(c) and is_colon(c) }
 
 // A year or a time of day, in the digits of any script that a grade may be in.
 pub fn has_date(line: Str) -> Bool {
@@ -238,7 +230,7 @@ pub fn has_date(line: Str) -> Bool {
 
 // A copied header is a From field, which may be wrapped, and then another field. Returns how many
 // lines those take.
-fn copied_header_size(rest: [Str]) -> Int? {
+fn copied_header_size(rest: [Str]) -> Size? {
   claim if result is not none { rest[0].size > 1 }
 
   label = try field_label(try rest.first())
@@ -254,13 +246,11 @@ fn copied_header_size(rest: [Str]) -> Int? {
   if may_be_note and may_follow_note(next) { none } else { wrapped.size + 2 }
 }
 
-fn may_continue_field(line: Str) -> Bool {
-  not line.is_empty() and not line.starts_with(">") and field_label(line) is none
-}
+fn may_continue_field(line: Str) -> Bool { not is_gap(line) and field_label(line) is none }
 
 // A grade line, an attribution or a quoted line.
 fn may_follow_note(line: Str) -> Bool {
-  begins_with_digit(line) or begins_with_on(line) or line.starts_with(">")
+  begins_with_digit(line) or begins_with_on(line) or is_quoted(line)
 }
 
 pub fn begins_with_digit(line: Str) -> Bool {
@@ -271,7 +261,7 @@ pub fn begins_with_digit(line: Str) -> Bool {
 fn field_label(line: Str) -> Str? {
   claim if result is some(label) { label.size < line.size }
 
-  (label, value) = unicode.split_prefix_where(line, c => c is not ':' | '：')
+  (label, value) = unicode.split_prefix_where(line, c => not is_colon(c))
   if value.is_empty() { return none }
   unicode.trim_where(label, c => c == '*' or c.is_space())
 }
