@@ -45,14 +45,20 @@ pub fn read(text: Str) -> Answer {
 
   own = quoting.own_text(text)
   first = own.lines.first() else fail Unclear.no_own_text
-  from_lines(first, own.lines[1..], own.lines[1..own.paragraph_size])
+  if why_unclear(first, own.lines[1..]) is some(reason) { fail reason }
+  from_lines(first, own.lines[1..own.paragraph_size])
 }
 
-// `first` begins with the grade. `note_lines` are those of the `later` ones that are directly below
-// it, since the rest may be a signature, which can't always be told from a note.
-pub fn from_lines(first: Str, later: [Str], note_lines: [Str]) -> Answer {
-  (grade, rest) = split_grade(first) else fail Unclear.no_grade
-  if later.any(is_grade) or gives_another_grade(rest) { fail Unclear.several_grades }
+// Returns none if `first` begins with a grade, and nothing there or in a later line is another.
+pub fn why_unclear(first: Str, later: [Str]) -> Unclear? {
+  (_, rest) = split_grade(first) else return :no_grade
+  if later.any(is_grade) or gives_another_grade(rest) { :several_grades } else { none }
+}
+
+// `note_lines` are just the lines directly below the grade, since any later ones may be a
+// signature, which can't always be told from a note.
+pub fn from_lines(first: Str, note_lines: [Str]) -> Answer {
+  (grade, rest) = split_grade(first) else panic("why_unclear has found its grade")
   Answer { grade, note: to_note(rest, note_lines) }
 }
 

@@ -66,129 +66,87 @@ pub fn read(text: Str) -> List<Numbered> {
 
   lines = quoting.trimmed_lines(text)
   quoting.Split { own, ending } = quoting.split(lines)
-  check_ending(ending)
-  check_last_note(own, ending)
+  sections = to_sections(own)
 
+  // A reply is reported for the first flaw that's found, so the order of these checks shows.
+  check_ending(ending, sections.last())
   first = own.first_where(line => not quoting.is_gap(line)) else fail answers.Unclear.no_own_text
   if not is_grade_line(first) { fail NoGradeLine {} }
-
-  var numbered = List<Numbered>()
-  for at, line in own {
-    invariant every done in 0..at {
-      if is_grade_line(own[done]) {
-        any given in numbered { is_read_at(given, own, done) }
-      }
-    }
-
-    if is_grade_line(line) { numbered.push(read_one(line, own[at + 1..])) }
+  numbered = sections.map(section => section.read())
+  for at in 1..sections.size {
+    if sections[at - 1].may_begin_quotation() { fail sections[at].bad_number(:below_colon) }
   }
 
-  check_colons(own)
   numbered
+}
+
+// A grade line, and the lines below it as far as the next. `digits` are its number, and `graded` is
+// the rest of it. The first `note_size` of the lines below go on with its note.
+data Section { digits: Str, graded: Str, below: [Str], note_size: Size }
+  where note_size <= below.size
+
+fn to_sections(own: [Str]) -> List<Section> {
+  var sections = List<Section>()
+  for at, line in own {
+    (digits, graded) = split_number(line) else continue
+    rest = own[at + 1..]
+    below = rest[..rest.find_where(is_grade_line) else rest.size]
+    sections.push(Section { digits, graded, below, note_size: quoting.paragraph_size(below) })
+  }
+
+  sections
+}
+
+fn Section.read(self) -> Numbered {
+  if flaw_in(@digits, @graded, @below) is some(flaw) { fail @bad_number(flaw) }
+  note = @below[..@note_size]
+  @check_note(note)
+  number = to_number(@digits) else panic("flaw_in has read it")
+  Numbered { number, answer: answers.from_lines(@graded, note) }
+}
+
+// Returns none if a grade line has a number that a sheet could have, and one clear grade.
+fn flaw_in(digits: Str, graded: Str, below: [Str]) -> Flaw? {
+  if to_number(digits) is none { return :not_on_sheet }
+  reason = try answers.why_unclear(graded, below)
+  if reason is :no_grade { :no_grade } else { :several_grades }
+}
+
+// A line such as "2 3" or "(2) 3" may be another card's grade, so a note can't run on to one.
+fn Section.check_note(self, lines: [Str]) {
+  if lines.any(begins_with_number) { fail @bad_number(:runs_on) }
 }
 
 // Not every wording of a copied header or an attribution can be known, but nearly all have a colon.
 // The grades below one may be old or new, so neither reading them nor leaving them out is safe.
-fn check_colons(own: [Str]) {
-  claim succeeds == every at, line in own {
-    if is_grade_line(line) {
-      every above in 0..at { not is_stray_colon(own, above) }
-    }
-  }
-
-  var is_in_note = false, is_below_colon = false
-  for at, line in own {
-    invariant is_in_note == is_in_answer(own, at - 1)
-    invariant is_below_colon == any above in 0..at { is_stray_colon(own, above) }
-
-    if split_number(line) is some((digits, _)) {
-      if is_below_colon { fail BadNumber { number: digits, flaw: :below_colon } }
-      is_in_note = true
-    } else if quoting.is_gap(line) {
-      is_in_note = false
-    } else if not is_in_note and line.chars.any(quoting.is_colon) {
-      is_below_colon = true
-    }
-  }
+fn Section.may_begin_quotation(self) -> Bool {
+  @below[@note_size..].any(line => not quoting.is_quoted(line) and quoting.has_colon(line))
 }
 
-// An unquoted line with a colon, which is neither a grade line nor part of a note.
-spec fn is_stray_colon(lines: [Str], at: Int) -> Bool {
-  0 <= at < lines.size
-    and (lines[at].contains(":") or lines[at].contains("："))
-    and not lines[at].starts_with(">")
-    and not is_in_answer(lines, at)
-}
+fn Section.bad_number(self, flaw: Flaw) -> BadNumber { BadNumber { number: @digits, flaw } }
 
-// A grade line, or one below it with no blank or quoted line in between.
-spec fn is_in_answer(lines: [Str], at: Int) -> Bool {
-  0 <= at < lines.size
-    and not lines[at].is_empty()
-    and not lines[at].starts_with(">")
-    and (is_grade_line(lines[at]) or (at > 0 and is_in_answer(lines, at - 1)))
-}
-
-// The number and the grade are those of the line at `at`. The note is from that line and from those
-// directly below it that aren't blank, quoted or grade lines.
-spec fn is_read_at(given: Numbered, lines: [Str], at: Int) -> Bool {
-  0 <= at < lines.size and is_read_from(given, lines[at], lines[at + 1..])
-}
-
-spec fn is_read_from(given: Numbered, line: Str, below: [Str]) -> Bool {
-  split_number(line) is some((digits, rest))
-    and to_number(digits) == given.number
-    and any size in 0..=below.size {
-      answers.is_read_from(given.answer, rest, below[..size]) and every under in below[..size] {
-        not under.is_empty() and not under.starts_with(">") and not is_grade_line(under)
-      }
-    }
-}
-
-fn read_one(line: Str, below: [Str]) -> Numbered {
-  require is_grade_line(line)
-  claim if succeeds { is_read_from(result, line, below) }
-
-  (digits, rest) = split_number(line) else panic("it's a grade line")
-  number = to_number(digits) else fail BadNumber { number: digits, flaw: :not_on_sheet }
-  later = below[..below.find_where(is_grade_line) else below.size]
-  note_lines = later[..later.find_where(quoting.is_gap) else later.size]
-  answer = answers.from_lines(rest, later, note_lines) catch e {
-    fail BadNumber {
-      number: digits,
-      flaw: if e is :no_grade { :no_grade } else { :several_grades },
-    }
-  }
-
-  if note_lines.any(begins_with_number) { fail BadNumber { number: digits, flaw: :runs_on } }
-  Numbered { number, answer }
-}
-
-// A grade line can look like an attribution, as "2:" does above a quotation. To end the new text
-// there would apply just part of the reply, and to read on might take a grade from a quotation. But
-// a real attribution may begin like a grade line too, with "5. jan. 2027" or "8:00".
-fn check_ending(ending: [Str]) {
+// The learner's own line can look like an attribution, as "2:" or "(2) no idea:" does above a
+// quotation. To end the new text there would apply just part of the reply, and to read on might
+// take a grade from a quotation.
+fn check_ending(ending: [Str], last: Section?) {
   for line in ending {
-    (digits, _) = split_number(line) else continue
+    (digits, graded) = split_number(line) else continue
+    flaw = flaw_in(digits, graded, [])
+
+    // A real attribution may begin like a grade line too, with "8:00" or "5. jan. 2027".
     after_number = line[digits.size..]
-    if is_minutes(after_number) { continue }
-    _ = read_one(line, []) catch e {
-      if after_number.starts_with(".") and quoting.has_date(line) { continue }
-      fail e
-    }
+    is_date = flaw is not none and after_number.starts_with(".") and quoting.has_date(line)
+    if is_minutes(after_number) or is_date { continue }
+    fail BadNumber { number: digits, flaw: flaw else :like_attribution }
+  }
 
-    fail BadNumber { number: digits, flaw: :like_attribution }
+  // With no gap above the ending, any of its lines that can't be a date may be more of the note.
+  if last is some(section) and section.note_size == section.below.size {
+    section.check_note(ending.filter(line => not may_be_date(line)))
   }
 }
 
-// A note can also run on to a line that looks like an attribution, as "(2) no idea:" does above a
-// quotation.
-fn check_last_note(own: [Str], ending: [Str]) {
-  last = own.last_where(line => quoting.is_gap(line) or is_grade_line(line)) else return
-  (digits, _) = split_number(last) else return
-  if ending.any(line => begins_with_bracketed_number(line) and not quoting.has_date(line)) {
-    fail BadNumber { number: digits, flaw: :runs_on }
-  }
-}
+fn may_be_date(line: Str) -> Bool { quoting.begins_with_digit(line) or quoting.has_date(line) }
 
 fn is_minutes(text: Str) -> Bool {
   text.chars.get(1) is some(tens)
@@ -231,4 +189,36 @@ fn begins_with_bracketed_number(line: Str) -> Bool {
   inside = line.strip_prefix("(") else line.strip_prefix("（") else return false
   (digits, rest) = unicode.split_prefix_where(inside, unicode.is_digit)
   not digits.is_empty() and rest.chars.first() is some(')' | '）')
+}
+
+// An unquoted line with a colon, which is neither a grade line nor part of a note.
+spec fn is_stray_colon(lines: [Str], at: Int) -> Bool {
+  0 <= at < lines.size
+    and (lines[at].contains(":") or lines[at].contains("："))
+    and not lines[at].starts_with(">")
+    and not is_in_answer(lines, at)
+}
+
+// A grade line, or one below it with no blank or quoted line in between.
+spec fn is_in_answer(lines: [Str], at: Int) -> Bool {
+  0 <= at < lines.size
+    and not lines[at].is_empty()
+    and not lines[at].starts_with(">")
+    and (is_grade_line(lines[at]) or (at > 0 and is_in_answer(lines, at - 1)))
+}
+
+// The number and the grade are those of the line at `at`. The note is from that line and from those
+// directly below it that aren't blank, quoted or grade lines.
+spec fn is_read_at(given: Numbered, lines: [Str], at: Int) -> Bool {
+  0 <= at < lines.size and is_read_from(given, lines[at], lines[at + 1..])
+}
+
+spec fn is_read_from(given: Numbered, line: Str, below: [Str]) -> Bool {
+  split_number(line) is some((digits, rest))
+    and to_number(digits) == given.number
+    and any size in 0..=below.size {
+      answers.is_read_from(given.answer, rest, below[..size]) and every under in below[..size] {
+        not under.is_empty() and not under.starts_with(">") and not is_grade_line(under)
+      }
+    }
 }

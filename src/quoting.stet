@@ -121,6 +121,8 @@ pub fn is_quoted(line: Str) -> Bool { line.starts_with(">") }
 // Chinese and Japanese keyboards type the full-width one.
 pub fn is_colon(c: Char) -> Bool { c is ':' | '：' }
 
+pub fn has_colon(line: Str) -> Bool { line.chars.any(is_colon) }
+
 pub fn trimmed_lines(text: Str) -> List<Str> {
   claim result.size == text.lines().size
   claim every at, line in text.lines() { result[at] == trimmed(line) }
