@@ -1,4 +1,5 @@
 import csv
+import smtp
 import extra/mime
 import ./answers
 import ./replies
@@ -52,19 +53,12 @@ test "a flashcard is told from other mail, whatever a mail service changes" {
 
   bounce = with_field(replaced, "From", "Mail Delivery <postmaster@relay.example>")
   expect replies.read(bounce) fails replies.Unreadable.automatic
-  expect replies.read(with_field(replaced, "Subject", "News")) fails replies.Unreadable.no_flashcard
+  expect replies.read(with_field(replaced, "Subject", "News")) fails replies.Unreadable.no_tag
 
   // A learner may reply from the flashcards' own address and name.
   typed = with_field(with_field(threaded, "Message-ID", "<r@x>"), "Auto-Submitted", none)
   expect replies.read(typed.cut_text("\n\n").0 + "\n\n4\n")?.content
     == :card("0123456789ab", answers.Answer { grade: 4, note: "" })
-}
-
-test "a tag is found in a Message-ID or a subject" {
-  tag = Tag { topic: each(Topic.card("0123456789ab"), Topic.sheet("my-deck")), day: thursday() }
-  expect find_tag(each("{tag}@example.com", "Re: vocab-list [{tag}] (was: x)")) == tag
-  expect find_tag("vocab-2020-02-02-ffff [{tag}]") == tag
-  expect find_tag(each("", "vocab-", "vocab-2027-02-30-ab", "2027-01-07-ab")) is none
 }
 
 test "any card that a deck accepts can be mailed and recognized, and has no grade of its own" (
@@ -81,7 +75,7 @@ test "any card that a deck accepts can be mailed and recognized, and has no grad
     text = written(card, note)
     (message, _) = mime.parse(text, mime.Limits {})
     subject = message.headers.get_text("subject") else ""
-    expect find_tag(subject) == Tag { topic: :card(id), day: thursday() }
+    expect tags.find_tag(subject) == Tag { topic: :card(id), day: thursday() }
 
     // A front such as "@:" makes the first line look like an attribution.
     expect answers.read(message.text_strict()) fails :no_grade | :no_own_text

@@ -7,9 +7,10 @@ import io
 import json { Json }
 import smtp
 import ./decks { Deck }
-import ./flashcards { Addresses, Tag }
+import ./outgoing { Addresses }
 import ./schedules { Schedule }
 import ./sheets { History, Limits }
+import ./tags { Tag }
 
 const deck_id_bytes = 8
 
@@ -98,7 +99,7 @@ pub fn save_schedule(folder: Path, schedule: Schedule) {
   io.save("{folder}/schedule.json", json.pretty(json.encode(schedule)) + "\n")
 }
 
-pub fn save_flashcards(folder: Path, messages: [(Tag, Text)]) {
+pub fn save_to_outbox(folder: Path, messages: [(Tag, Text)]) {
   outbox = io.Folder.open_or_create("{folder}/outbox")
   file_changes.save_many(batch => {
     for (tag, message) in messages {

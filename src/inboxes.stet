@@ -17,10 +17,10 @@ pub data Calendar { zone: Zone, today: Date }
 // A message that wasn't understood.
 pub data Problem { file: Text, line: Int, subject: Text, reason: Text }
 
-table Mismatch     | message: Str {
-  unknown_card     | "its card isn't in this deck"
-  unknown_sheet    | "it answers a sheet that this deck didn't write"
-  future_flashcard | "it answers a flashcard for a day that hasn't come"
+table Mismatch  | message: Str {
+  unknown_card  | "its card isn't in this deck"
+  unknown_sheet | "it answers a sheet that this deck didn't write"
+  future_day    | "it answers a flashcard for a day that hasn't come"
 }
 
 const joined_reason =
@@ -71,7 +71,7 @@ fn Inbox.add_message(
     and schedule.applied.has(seen)
   claim (old @dated).is_prefix_of(@dated) and (old @problems).is_prefix_of(@problems)
 
-  // A message is reviewed or reported, never both, unless it's just a repeat or a flashcard.
+  // A message is reviewed or reported, never both, unless it's just a repeat or our own mail.
   claim @dated.size + @problems.size - (old @dated).size - (old @problems).size
     == if not is_joined and (is_repeat or replies.read(message.bytes) returns none) { 0 } else { 1 }
 
@@ -88,7 +88,7 @@ fn Inbox.add_message(
     @dated.size == (old @dated).size
   }
 
-  // Even a repeat or a flashcard may have a new reply joined to it.
+  // Even a repeat, a flashcard or a sheet may have a new reply joined to it.
   if replies.has_joined_message(message.bytes) {
     @problems.push(to_problem(name, message, joined_reason))
     return
@@ -154,8 +154,8 @@ spec fn are_on(fronts: [Text], numbered: [Numbered]) -> Bool {
 }
 
 // The review has the reply's own id, cards and answers. It's counted from the reply's local date,
-// or from the nearest day to that between the flashcard's and today, or from today if it has no
-// date.
+// or from the nearest day to that between the one it was asked and today, or from today if it has
+// no date.
 spec fn is_review_of(
   review: Review,
   reply: Reply,
@@ -221,9 +221,9 @@ fn to_review(reply: Reply, deck: Deck, history: History, calendar: Calendar) -> 
     }
   }
 
-  if asked > calendar.today { fail Mismatch.future_flashcard }
+  if asked > calendar.today { fail Mismatch.future_day }
 
-  // A reply was written between its flashcard's day and today, whatever a wrong clock says.
+  // A reply was written between the day it was asked and today, whatever a wrong clock says.
   dated = reply.sent.map(sent => calendar.zone.to_local(sent).date) else calendar.today
   answered = max(asked, min(dated, calendar.today))
   Review { message_id: reply.message_id, asked, answered, marks }

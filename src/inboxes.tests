@@ -50,9 +50,8 @@ test "a flashcard is passed over, and other mail is reported" {
   flashcard = "From a\nMessage-ID: <vocab-2027-01-07-aaaa@example.com>\n\n5\n"
   inbox = inbox_of(flashcard + "From b\nMessage-ID: <b>\n\n5\n", deck(), Schedule.new())
   expect inbox.reviews().is_empty() and inbox.seen_before == 0
-  expect inbox.problems == [
-    Problem { file: "in", line: 5, subject: "", reason: replies.Unreadable.no_flashcard.message },
-  ]
+  expect inbox.problems
+    == [Problem { file: "in", line: 5, subject: "", reason: replies.Unreadable.no_tag.message }]
 }
 
 test "each problem says where it is, and the other replies are still read" {
@@ -61,7 +60,7 @@ test "each problem says where it is, and the other replies are still read" {
   expect inbox.reviews().map(review => review.message_id) == ["b"]
   expect inbox.problems.map(each => "{each.file}:{each.line} {each.subject}: {each.reason}") == [
     "in:1 Re: perro: {answers.Unclear.no_grade.message}",
-    "in:17 Re: perro: {Mismatch.future_flashcard.message}",
+    "in:17 Re: perro: {Mismatch.future_day.message}",
   ]
 }
 

@@ -6,12 +6,14 @@ import system
 import time { Date }
 import zone
 import ./decks { Deck }
-import ./flashcards { Addresses, Tag }
+import ./flashcards
 import ./folders { Address, Contents }
 import ./inboxes { Calendar, Inbox }
+import ./outgoing { Addresses }
 import ./reports
 import ./schedules { Schedule }
 import ./sheets { CardLimit, History, Limits, NewLimit, Sheet }
+import ./tags { Tag }
 
 // Writes flashcards as emails, and schedules them from your graded replies.
 data Options { command: Command }
@@ -60,7 +62,7 @@ claim before folders.save_schedule(folder, saved) {
 claim before folders.save_schedule(folder, _) {
   last folders.load returned loaded
     and if loaded.sheet_limits is none {
-      last next_batch returned batch and folders.save_flashcards(folder, batch) returned _
+      last next_batch returned batch and folders.save_to_outbox(folder, batch) returned _
     } else {
       not next_batch called
     }
@@ -81,7 +83,7 @@ claim never uses files except [
   files.read,
   folders.create,
   folders.lock,
-  folders.save_flashcards,
+  folders.save_to_outbox,
   folders.save_history,
   folders.save_schedule,
   folders.set_sheet_limits,
@@ -124,7 +126,7 @@ fn run(folder: Path, mailboxes: [cli.File], options: Run) -> u8 {
 
   if contents.sheet_limits is none {
     batch = next_batch(contents.deck, contents.addresses, edit contents.schedule, today, now)
-    folders.save_flashcards(folder, batch)
+    folders.save_to_outbox(folder, batch)
     written.push("Wrote {batch.size.with_noun("flashcard", "flashcards")} for {today}.")
   }
 
@@ -153,7 +155,7 @@ fn write_sheet(folder: Path, edit contents: Contents, today: Date, now: Moment) 
   claim identical(contents.schedule.entries, before.entries)
   claim identical(contents.schedule.applied, before.applied)
   claim identical(contents.schedule.lowered_on, before.lowered_on)
-  claim if before.sheet_days.has(today) { folders.save_flashcards never called }
+  claim if before.sheet_days.has(today) { folders.save_to_outbox never called }
 
   claim before Sheet.write(numbered, _, _, _, day, _) {
     day == today and last History.next_sheet returned chosen and chosen == numbered
@@ -171,20 +173,20 @@ fn write_sheet(folder: Path, edit contents: Contents, today: Date, now: Moment) 
   }
 
   // A sheet reaches the outbox only once its own numbers have been saved.
-  claim before folders.save_flashcards(_, messages) {
+  claim before folders.save_to_outbox(_, messages) {
     last Sheet.write(numbered, _, _, _, day, _) returned message
       and messages == [message]
       and last folders.save_history(_, saved) returned _
       and saved.by_day.get(day) == numbered
   }
 
-  claim before Schedule.mark_sheet_written(_, _, _) { folders.save_flashcards returned _ }
+  claim before Schedule.mark_sheet_written(_, _, _) { folders.save_to_outbox returned _ }
 
   limits = contents.sheet_limits
   sheet = try contents.history.next_sheet(contents.deck, contents.schedule, limits, today)
   mail = sheet.write(contents.deck, contents.schedule, contents.addresses, today, now)
   folders.save_history(folder, contents.history)
-  folders.save_flashcards(folder, [mail])
+  folders.save_to_outbox(folder, [mail])
   contents.schedule.mark_sheet_written(sheet.fronts, today)
   sheet
 }
@@ -232,7 +234,7 @@ fn next_batch(
       if day == today { schedule.last_written.get(front) == today }
     }
 
-    if not schedule.needs_flashcard(card.front, today) { continue }
+    if not schedule.needs_writing(card.front, today) { continue }
     message = flashcards.write(card, schedule.note(card.front), addresses, today, now)
     batch.push((Tag { topic: :card(card_id), day: today }, message))
     schedule.mark_written(card.front, today)

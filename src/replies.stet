@@ -4,9 +4,10 @@ import time { Date }
 import zone
 import extra/mime
 import ./answers { Answer }
-import ./flashcards { Tag }
 import ./grade_lines { Numbered }
 import ./html_text
+import ./outgoing
+import ./tags { Tag }
 
 // `asked` is the day of what it answers. `sent` is none if the reply has no readable Date.
 pub data Reply { message_id: Text, asked: Date, sent: Moment?, content: Content }
@@ -16,11 +17,11 @@ pub type Content =
   | sheet(deck_id: Text, numbered: List<Numbered>)
 
 pub table Unreadable | message: Str {
-  no_flashcard       | "it doesn't answer a flashcard"
+  no_tag             | "it doesn't answer a flashcard"
   automatic          | "it was sent by a program"
   no_message_id      | "it has no Message-ID, so it couldn't be told from a repeat"
   damaged            | "it's damaged or incomplete"
-  no_plain_text      | "it has no plain text, so set your mail program to send that too"
+  no_readable_text   | "it has no plain text, so set your mail program to send that too"
 }
 
 // Returns none for a flashcard or a sheet, since saving a whole conversation saves those too.
@@ -43,21 +44,21 @@ pub fn read(bytes: [u8]) -> Reply? {
 
   // Just a flashcard or a sheet is passed over. It has the Message-ID of one, or else is automatic
   // and has the heading of one.
-  spec has_own_id = message_id(parsed.0.headers) is some(tagged) and flashcards.is_own_id(tagged)
-  spec is_flashcard =
-    has_own_id or (is_automatic(parsed.0.headers) and flashcards.has_own_heading(parsed.0.headers))
-  claim (succeeds and result is none) == is_flashcard
+  spec has_own_id = message_id(parsed.0.headers) is some(tagged) and tags.is_own_id(tagged)
+  spec is_own_mail =
+    has_own_id or (is_automatic(parsed.0.headers) and outgoing.has_own_heading(parsed.0.headers))
+  claim (succeeds and result is none) == is_own_mail
 
   // Any other automatic mail is reported, and so never gives a grade.
-  claim if is_automatic(parsed.0.headers) and not is_flashcard { fails }
+  claim if is_automatic(parsed.0.headers) and not is_own_mail { fails }
 
   (message, problems) = mime.parse(bytes, mime.Limits {})
   headers = message.headers
   id = message_id(headers)
-  if id is some(own_id) and flashcards.is_own_id(own_id) { return none }
-  if is_automatic(headers) and flashcards.has_own_heading(headers) { return none }
+  if id is some(own_id) and tags.is_own_id(own_id) { return none }
+  if is_automatic(headers) and outgoing.has_own_heading(headers) { return none }
 
-  tag = answered_tag(headers) else fail Unreadable.no_flashcard
+  tag = answered_tag(headers) else fail Unreadable.no_tag
   if is_automatic(headers) { fail Unreadable.automatic }
   if not problems.is_empty() { fail Unreadable.damaged }
   Reply {
@@ -161,13 +162,13 @@ pub fn message_id(headers: mime.Headers) -> Text? {
   ids_in(headers, "message-id").first_where(id => not id.is_empty())
 }
 
-// The nearest flashcard in the conversation is the one answered. The subject is a last resort, for
-// mail services that replace a Message-ID.
+// The nearest flashcard or sheet in the conversation is the one answered. The subject is a last
+// resort, for mail services that replace a Message-ID.
 fn answered_tag(headers: mime.Headers) -> Tag? {
   places = ids_in(headers, "in-reply-to")
     + ids_in(headers, "references").reversed()
     + [headers.get_text("subject") else ""]
-  places.filter_map(place => flashcards.find_tag(place)).first()
+  places.filter_map(place => tags.find_tag(place)).first()
 }
 
 fn ids_in(headers: mime.Headers, field: Str) -> List<Text> {
@@ -194,7 +195,7 @@ fn body_text(message: mime.Part) -> Text {
   // No text is taken from a tree that still has a file in it.
   claim before mime.Part.body_parts(searched, _) { has_no_file(searched) }
 
-  if is_file(message.headers) { fail Unreadable.no_plain_text }
+  if is_file(message.headers) { fail Unreadable.no_readable_text }
   own = without_files(message)
   parts = own.body_parts("text/plain")
   if parts.any(is_plain_text) { plain_text(parts) } else { html_text.read(html_source(own)) }
@@ -211,7 +212,7 @@ fn plain_text(parts: [mime.Part]) -> Text {
     texts.push(decoded(part))
   }
 
-  if texts.is_empty() { fail Unreadable.no_plain_text }
+  if texts.is_empty() { fail Unreadable.no_readable_text }
   texts.join("\n")
 }
 
@@ -223,7 +224,7 @@ fn html_source(message: mime.Part) -> Text {
     if part.headers.content_type() == "text/html" { sources.push(decoded(part)) }
   }
 
-  if sources.is_empty() { fail Unreadable.no_plain_text }
+  if sources.is_empty() { fail Unreadable.no_readable_text }
   sources.join("<div></div>")
 }
 

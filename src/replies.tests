@@ -32,7 +32,7 @@ test "the card is found by In-Reply-To, then References, then the subject" {
   expect card_of(subject + references + reply_field) == "aaaa"
   expect card_of(subject + references + "In-Reply-To: <r0@x>\n") == "bbbb"
   expect card_of(subject + "In-Reply-To: <replaced@x>\n") == "cccc"
-  expect card_of("Subject: Lunch?\n") fails Unreadable.no_flashcard
+  expect card_of("Subject: Lunch?\n") fails Unreadable.no_tag
 }
 
 test "text is decoded before quotations are looked for" {
@@ -54,7 +54,7 @@ test "HTML and attachments aren't read if there's plain text" {
   expect read(
     fields + multipart("mixed", ["\n> quoted", file, attached])
   ) fails answers.Unclear.no_own_text
-  expect read(fields + multipart("mixed", [page, "\n5"])) fails Unreadable.no_plain_text
+  expect read(fields + multipart("mixed", [page, "\n5"])) fails Unreadable.no_readable_text
 }
 
 test "HTML makes no difference to plain text, however unclear that is" {
@@ -103,7 +103,7 @@ test "an attached HTML file is never read" {
 
   expect read(
     each(fields + file, fields + multipart("mixed", [picture, file]))
-  ) fails Unreadable.no_plain_text
+  ) fails Unreadable.no_readable_text
   expect answer_of(fields + multipart("mixed", [html("1"), file])) == Answer { grade: 1, note: "" }
 }
 

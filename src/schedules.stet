@@ -98,7 +98,8 @@ pub fn Schedule.is_due(self, front: Str, day: Date) -> Bool {
 
 pub fn Schedule.note(self, front: Str) -> Str { @entries.get(front)?.note else "" }
 
-pub fn Schedule.needs_flashcard(self, front: Str, today: Date) -> Bool {
+// Whether a card should be written today, on a sheet or as a flashcard.
+pub fn Schedule.needs_writing(self, front: Str, today: Date) -> Bool {
   @is_due(front, today) and @last_written.get(front) != today
 }
 

@@ -35,9 +35,9 @@ test "a new card is due at once, and a reviewed one when its interval has passed
 test "a due card needs one flashcard a day" {
   var schedule = Schedule.new()
   schedule.mark_written("perro", day(1))
-  expect not schedule.needs_flashcard("perro", day(1))
-  expect schedule.needs_flashcard("perro", day(2))
-  expect schedule.needs_flashcard("gato", day(1))
+  expect not schedule.needs_writing("perro", day(1))
+  expect schedule.needs_writing("perro", day(2))
+  expect schedule.needs_writing("gato", day(1))
 }
 
 test "passing several copies of a card in one sitting counts once" {

@@ -5,8 +5,9 @@ import json { Json }
 import time { Date }
 import unicode
 import ./decks { Deck }
-import ./flashcards { Addresses, Tag }
+import ./outgoing { Addresses }
 import ./schedules { Schedule }
+import ./tags { Tag }
 
 const instructions = """
   Recall the answers, and scroll down to check them. Then reply with a line for
@@ -90,7 +91,7 @@ fn choose(deck: Deck, schedule: Schedule, limits: Limits, today: Date) -> Sheet 
 
   // A card is left off only by a limit, and a new card never takes a graded one's place.
   claim every _, card in deck.cards_by_id {
-    if schedule.needs_flashcard(card.front, today) and not result.fronts.has(card.front) {
+    if schedule.needs_writing(card.front, today) and not result.fronts.has(card.front) {
       if schedule.entries.has(card.front) {
         review_count == limits.cards
       } else {
@@ -101,7 +102,7 @@ fn choose(deck: Deck, schedule: Schedule, limits: Limits, today: Date) -> Sheet 
 
   wanted = deck.cards_by_id.values()
     .map(card => card.front)
-    .filter(front => schedule.needs_flashcard(front, today))
+    .filter(front => schedule.needs_writing(front, today))
 
   // The sort is stable, so ties stay in the word list's order.
   graded = wanted
@@ -163,7 +164,7 @@ pub fn Sheet.write(
     answers.add("({at + 1}) {front} = {back}{note_text}\n")
   }
 
-  gap = "\n".repeat(flashcards.gap_lines)
-  body = "{instructions}\n\n{flashcards.grade_scale}\n\n{questions}{gap}{answers}"
-  (tag, flashcards.compose(tag, "Your sheet", body, addresses, now))
+  gap = "\n".repeat(outgoing.gap_lines)
+  body = "{instructions}\n\n{outgoing.grade_scale}\n\n{questions}{gap}{answers}"
+  (tag, outgoing.compose(tag, "Your sheet", body, addresses, now))
 }

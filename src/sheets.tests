@@ -115,7 +115,7 @@ test "a deck id that was edited is either refused or found again" (id: Text) {
   }
 
   subject = mime.Headers.parse(text).get_text("subject") else ""
-  expect flashcards.find_tag(subject) == Tag { topic: :sheet(deck_id), day: january(10) }
+  expect tags.find_tag(subject) == Tag { topic: :sheet(deck_id), day: january(10) }
   expect replies.read(text) is none
 }
 
