@@ -2,6 +2,7 @@ import csv
 import smtp
 import extra/mime
 import ./answers
+import ./incoming
 import ./replies
 
 fn thursday() -> Date { Date.of(2027, 1, 7) else panic("that's a date") }
@@ -52,8 +53,8 @@ test "a flashcard is told from other mail, whatever a mail service changes" {
   expect replies.read(with_field(threaded, "Auto-Submitted", none)) is none
 
   bounce = with_field(replaced, "From", "Mail Delivery <postmaster@relay.example>")
-  expect replies.read(bounce) fails replies.Unreadable.automatic
-  expect replies.read(with_field(replaced, "Subject", "News")) fails replies.Unreadable.no_tag
+  expect replies.read(bounce) fails incoming.Unreadable.automatic
+  expect replies.read(with_field(replaced, "Subject", "News")) fails incoming.Unreadable.no_tag
 
   // A learner may reply from the flashcards' own address and name.
   typed = with_field(with_field(threaded, "Message-ID", "<r@x>"), "Auto-Submitted", none)

@@ -6,6 +6,8 @@ import extra/mime
 import ./answers
 import ./decks { Deck }
 import ./grade_lines { BadNumber, Numbered }
+import ./incoming
+import ./joined
 import ./mbox
 import ./replies { Reply }
 import ./schedules { Mark, Review, Schedule }
@@ -66,8 +68,8 @@ fn Inbox.add_message(
   schedule: Schedule,
   calendar: Calendar,
 ) {
-  spec is_joined = replies.has_joined_message(message.bytes)
-  spec is_repeat = replies.message_id(mime.Headers.parse(message.bytes)) is some(seen)
+  spec is_joined = joined.has_joined_message(message.bytes)
+  spec is_repeat = incoming.message_id(mime.Headers.parse(message.bytes)) is some(seen)
     and schedule.applied.has(seen)
   claim (old @dated).is_prefix_of(@dated) and (old @problems).is_prefix_of(@problems)
 
@@ -89,21 +91,21 @@ fn Inbox.add_message(
   }
 
   // Even a repeat, a flashcard or a sheet may have a new reply joined to it.
-  if replies.has_joined_message(message.bytes) {
+  if joined.has_joined_message(message.bytes) {
     @problems.push(to_problem(name, message, joined_reason))
     return
   }
 
   // This comes next, so that an old reply isn't reported once its card has left the deck.
   headers = mime.Headers.parse(message.bytes)
-  if replies.message_id(headers) is some(id) and schedule.applied.has(id) {
+  if incoming.message_id(headers) is some(id) and schedule.applied.has(id) {
     @seen_before += 1
     return
   }
 
   @add_reply(message.bytes, deck, history, calendar) catch e {
     reason: Text = match e {
-      replies.Unreadable(why) => why.message
+      incoming.Unreadable(why) => why.message
       answers.Unclear(why) => why.message
       grade_lines.NoGradeLine(why) => "{why}"
       BadNumber(why) => "{why}"

@@ -51,7 +51,7 @@ test "a flashcard is passed over, and other mail is reported" {
   inbox = inbox_of(flashcard + "From b\nMessage-ID: <b>\n\n5\n", deck(), Schedule.new())
   expect inbox.reviews().is_empty() and inbox.seen_before == 0
   expect inbox.problems
-    == [Problem { file: "in", line: 5, subject: "", reason: replies.Unreadable.no_tag.message }]
+    == [Problem { file: "in", line: 5, subject: "", reason: incoming.Unreadable.no_tag.message }]
 }
 
 test "each problem says where it is, and the other replies are still read" {

@@ -1,11 +1,12 @@
 import codec
-import ./samples { html, january, multipart, plain }
+import ./joined
+import ./samples { html, january, multipart }
 
 const id_field = "Message-ID: <r1@example.org>\n"
 const reply_field = "In-Reply-To: <vocab-2027-01-07-aaaa@example.com>\n"
-const fields = id_field + reply_field
+pub const fields = id_field + reply_field
 
-fn answer_of(message: Str) -> Answer? {
+pub fn answer_of(message: Str) -> Answer? {
   :card(_, answer) = (try read(message)).content else return none
   answer
 }
@@ -14,8 +15,6 @@ fn card_of(extra_fields: Str) -> Text? {
   :card(id, _) = (try read("{id_field}{extra_fields}\n4\n")).content else return none
   id
 }
-
-const picture = "Content-Type: image/gif\nContent-ID: <logo>\n\nGIF89a"
 
 test "a plain reply is read" {
   expect read("{fields}Date: Thu, 7 Jan 2027 10:00:00 +0100\n\n4 easy\n\n> 2\n") == Reply {
@@ -33,158 +32,6 @@ test "the card is found by In-Reply-To, then References, then the subject" {
   expect card_of(subject + references + "In-Reply-To: <r0@x>\n") == "bbbb"
   expect card_of(subject + "In-Reply-To: <replaced@x>\n") == "cccc"
   expect card_of("Subject: Lunch?\n") fails Unreadable.no_tag
-}
-
-test "text is decoded before quotations are looked for" {
-  printable = "Content-Type: text/plain; charset=iso-8859-1\n"
-    + "Content-Transfer-Encoding: quoted-printable\n"
-  expect answer_of("{fields}{printable}\n=3E old =\n5\n3 ni=F1o\n")
-    == Answer { grade: 3, note: "niño" }
-
-  encoded = codec.base64("2\r\n\r\nOn Monday, Ann wrote:\r\n5\r\n")
-  expect answer_of("{fields}Content-Transfer-Encoding: base64\n\n{encoded}\n")?.grade == 2
-}
-
-test "HTML and attachments aren't read if there's plain text" {
-  page = html("5")
-  file = "Content-Disposition: {each("inline", "attachment")}; filename=old.txt\n\n5"
-  attached = "Content-Type: message/rfc822\n\nSubject: old\n\n5"
-  expect answer_of(fields + multipart("alternative", ["\n1", page]))
-    == Answer { grade: 1, note: "" }
-  expect read(
-    fields + multipart("mixed", ["\n> quoted", file, attached])
-  ) fails answers.Unclear.no_own_text
-  expect read(fields + multipart("mixed", [page, "\n5"])) fails Unreadable.no_readable_text
-}
-
-test "HTML makes no difference to plain text, however unclear that is" {
-  page = each(html("5"), "Content-Transfer-Encoding: base64\n" + html("NAo*!N"))
-  kind = each("alternative", "mixed")
-  expect answer_of(fields + multipart(kind, [plain("1"), page])) == Answer { grade: 1, note: "" }
-  expect read(fields + multipart(kind, [plain("five"), page])) fails answers.Unclear.no_grade
-  expect read(
-    fields + multipart(kind, [plain(each("", "> 4")), page])
-  ) fails answers.Unclear.no_own_text
-  expect read(
-    fields + multipart(kind, ["Content-Transfer-Encoding: base64\n\nNAo*!N", page])
-  ) fails Unreadable.damaged
-  expect answer_of(fields + multipart("alternative", [page, plain("1")]))?.grade == 1
-}
-
-test "HTML is read if there's no plain text, whatever comes with it" {
-  page = html("<div><b>4</b>, ni&ntilde;o</div>")
-  disposition = "Content-Disposition: {each("inline", "attachment")}; filename=old\n"
-  other = each(
-    picture,
-    "{disposition}\n5",
-    disposition + html("5"),
-    "Content-Type: message/rfc822\n\nSubject: old\n\n5",
-  )
-
-  message = each(
-    fields + page,
-    fields + multipart("alternative", [page]),
-    fields + multipart("related", [page, other]),
-    fields + multipart("mixed", [other, page]),
-    fields + multipart("mixed", [multipart("related", [page, picture], "c"), other]),
-  )
-
-  expect answer_of(message) == Answer { grade: 4, note: "niño" }
-}
-
-test "an attached HTML file is never read" {
-  disposition = each("attachment", "Attachment; filename=a", "inline; filename*=unknown''a")
-  file = each(
-    "Content-Disposition: {disposition}\n" + html("5"),
-    "Content-Disposition: {disposition}\n" + multipart("related", [html("5")], "c"),
-    "Content-Type: text/html; name=a.html\n\n5",
-    "Content-Type: message/rfc822\n\n" + html("5"),
-  )
-
-  expect read(
-    each(fields + file, fields + multipart("mixed", [picture, file]))
-  ) fails Unreadable.no_readable_text
-  expect answer_of(fields + multipart("mixed", [html("1"), file])) == Answer { grade: 1, note: "" }
-}
-
-table FileMark | field: Str {
-  attachment   | "Content-Disposition: attachment\n"
-  named        | "Content-Disposition: attachment; filename=old.mht\n"
-  inline       | "Content-Disposition: inline; filename=old\n"
-  undecodable  | "Content-Disposition: inline; filename*=unknown''a\n"
-}
-
-type Container = mixed | alternative | related
-type Contents = plain | html | message | parts(Container, List<Contents>)
-
-// Every text in it is an old grade.
-fn old_part(contents: Contents, depth: Int) -> Text {
-  match contents {
-    :plain => "Content-Type: text/plain\n\n2: 0"
-    :html => html("2: 0")
-    :message => "Content-Type: message/rfc822\n\nSubject: old\n\n2: 0"
-    :parts(container, inner) => {
-      parts = (inner + [:plain]).map(part => old_part(part, depth + 1))
-      multipart(container.name, parts.map(part => part[..]), "file{depth}.")
-    }
-  }
-}
-
-// Each step puts the message so far in a multipart, with a file before or after it.
-test "attached files make no difference to a reply, whatever they hold and wherever they are" (
-  steps: List<(Container, FileMark, Contents, Bool)>,
-) {
-  var body = each("Content-Type: text/plain\n\n1: 4" + "", html("1: 4"))
-  for at, (container, mark, contents, is_before) in steps {
-    file = mark.field + old_part(contents, 0)
-    body =
-      multipart(container.name, if is_before { [file, body] } else { [body, file] }, "own{at}.")
-  }
-
-  message = fields.replace("aaaa", "sheet-test") + body
-  if mime.parse(message, mime.Limits {}).1 == [:too_deep] {
-    expect read(message) fails Unreadable.damaged
-  } else {
-    expect read(message)?.content
-      == :sheet("test", [Numbered { number: 1, answer: Answer { grade: 4, note: "" } }])
-  }
-}
-
-fn reply_with_file(depth: Int) -> Text {
-  var file = "\n0"
-  for level in 0..depth { file = multipart("mixed", [file], "file{level}.") }
-  fields + multipart("mixed", [FileMark.named.field + file, "\n4"])
-}
-
-test "a deep file gives no grade, and a reply that's nested over 100 deep is refused" {
-  expect answer_of(reply_with_file(99)) == Answer { grade: 4, note: "" }
-  expect read(reply_with_file(100)) fails Unreadable.damaged
-}
-
-test "a file that's shown inline doesn't hide the text around it" {
-  file = each(FileMark.all).field + "\n0"
-  expect answer_of(fields + multipart("mixed", [file, "\n4", file, "\neasy"]))
-    == Answer { grade: 4, note: "easy" }
-}
-
-test "HTML is decoded before its tags are looked for" {
-  latin = "Content-Type: text/html; charset=iso-8859-1\n"
-  encoding = "Content-Transfer-Encoding: quoted-printable\n\n"
-  expect answer_of("{fields}{latin}{encoding}=3Cblock=\nquote>5</blockquote>3 ni=F1o")
-    == Answer { grade: 3, note: "niño" }
-  expect read(
-    "{fields}{latin}Content-Transfer-Encoding: base64\n\nNAo*!N\n"
-  ) fails Unreadable.damaged
-}
-
-test "HTML that a picture splits is read as one text" {
-  expect answer_of(fields + multipart("mixed", [html("4"), picture, html("easy")]))
-    == Answer { grade: 4, note: "easy" }
-
-  start = each("<blockquote>", "On Monday, Ann wrote:", "<!--", "<style>")
-  expect read(
-    fields + multipart("mixed", [html(start), picture, html("5")])
-  ) fails answers.Unclear.no_own_text
 }
 
 test "what's quoted in HTML gives no grade and no note" {
@@ -262,52 +109,6 @@ test "however an earlier reply's header is copied, its grades don't count" (wrap
   }
 }
 
-test "a quotation goes on into the next part" {
-  parts: [Str] = ["\nOn Monday, Ann wrote:", "Content-Type: image/png\n\nx", "\n5"]
-  expect read(fields + multipart("mixed", parts)) fails answers.Unclear.no_own_text
-}
-
-test "a quoted or attached message isn't a joined one" {
-  references = "References: <r0@x>\n"
-  copied = each("Message-ID: <vocab-2027-01-07-aaaa@example.com>", "Message-Id:\n <r0@x>")
-  expect not has_joined_message("{fields}{references}\n4\n\nFrom: Ann\n{copied}\n\n> 5\n")
-  expect not has_joined_message("{fields}\n4\n\n> Message-ID: <r0@x>\n> 5\n")
-
-  attached = "Content-Type: message/rfc822\n\nMessage-ID: <r0@x>\n\n5"
-  expect not has_joined_message(fields + multipart("mixed", ["\n4", attached]))
-  expect has_joined_message(
-    fields + multipart("mixed", ["\n4", attached]) + "Message-ID: <r2@x>\n\n5"
-  )
-}
-
-test "a header that's copied into HTML isn't a joined message" {
-  copied = "Message-ID:{each(" ", "\n ")}&lt;vocab-2027-01-07-aaaa@example.com&gt;<br>\n"
-  message = fields + html("4<blockquote>From: Ann<br>\n{copied}</blockquote>\n")
-  expect not has_joined_message(message)
-  expect has_joined_message(message + "Message-ID: <r2@x>\n\n5")
-}
-
-test "however a header is quoted in plain text, it isn't a joined message" {
-  mark = each("> ", ">", ">> ", "  > ", "| ", "  ")
-  id_line = "Message-ID:{each(" ", "\n{mark} ")}<r0@x>"
-  rest = each("", "\n{mark}Subject: perro", "\n{mark}In-Reply-To: <r@x>\n{mark}\n{mark}5")
-  below = each("", "Ann Lee\n", "2: 4\n", "Grade: 4\n", "\nSubject: dogs\n")
-  expect not has_joined_message("{fields}\n4\n\n{mark}{id_line}{rest}\n{below}\n")
-}
-
-test "however a header is quoted in HTML, it isn't a joined message" {
-  id = each("&lt;r0@x&gt;", "&#60;r0@x&#62;", "<b>&lt;r0@x&gt;</b>", `<a href="r0@x">r0@x</a>`)
-  label = each("Message-ID: ", "Message-ID:&nbsp;", "<b>Message-ID:</b> ", "Message-ID:\n ")
-  header = "{each("", "\n")}{label}{id}{each("", "<br>")}\nSubject: perro\n{each("", "\n5\n")}"
-  expect not has_joined_message(fields + html("4<blockquote><pre>{header}</pre></blockquote>"))
-}
-
-test "a field that only looks like the start of a joined message isn't one" {
-  unescaped = "4<blockquote>Message-ID: <r0@x>\nSubject: perro{each("", "\n")}</blockquote>\n"
-  expect not has_joined_message(fields + html(unescaped))
-  expect not has_joined_message("{fields}\n4\n\nX-Original-Message-ID: <r0@x>\nSubject: perro\n")
-}
-
 test "a damaged reply is refused" {
   expect read("{fields}Content-Transfer-Encoding: base64\n\nNAo*!N\n") fails Unreadable.damaged
   expect read(fields + multipart("mixed", ["\n4"]).trim_suffix("--b--\n")) fails Unreadable.damaged
@@ -341,7 +142,7 @@ test "a flashcard isn't a reply" {
 test "no header or body causes a panic" (header: List<u8>, body: List<u8>) {
   message =
     concat([fields, each("", "Content-Type: multipart/mixed; boundary=b\n"), header, "\n\n", body])
-  _ = has_joined_message(message)
+  _ = joined.has_joined_message(message)
   _ = read(message) catch _ { return }
 }
 

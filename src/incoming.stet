@@ -1,0 +1,45 @@
+// An email that the learner has saved, and what its header says.
+
+import zone
+import extra/mime
+import ./tags { Tag }
+
+pub table Unreadable | message: Str {
+  no_tag             | "it doesn't answer a flashcard"
+  automatic          | "it was sent by a program"
+  no_message_id      | "it has no Message-ID, so it couldn't be told from a repeat"
+  damaged            | "it's damaged or incomplete"
+  no_readable_text   | "it has no plain text, so set your mail program to send that too"
+}
+
+pub fn message_id(headers: mime.Headers) -> Text? {
+  ids_in(headers, "message-id").first_where(id => not id.is_empty())
+}
+
+// The nearest flashcard or sheet in the conversation is the one answered. The subject is a last
+// resort, for mail services that replace a Message-ID.
+pub fn answered_tag(headers: mime.Headers) -> Tag? {
+  places = ids_in(headers, "in-reply-to")
+    + ids_in(headers, "references").reversed()
+    + [headers.get_text("subject") else ""]
+  places.filter_map(place => tags.find_tag(place)).first()
+}
+
+// The earlier messages in its conversation.
+pub fn earlier_ids(headers: mime.Headers) -> List<Text> {
+  ids_in(headers, "in-reply-to") + ids_in(headers, "references")
+}
+
+fn ids_in(headers: mime.Headers, field: Str) -> List<Text> {
+  mime.parse_message_ids(headers.get(field) else [])
+}
+
+// An out-of-office reply such as "2 weeks away" isn't a grade.
+pub fn is_automatic(headers: mime.Headers) -> Bool {
+  submitted = headers.get("auto-submitted") else return false
+  not submitted.lower_ascii().starts_with("no")
+}
+
+pub fn sent_at(headers: mime.Headers) -> Moment? {
+  zone.parse_email_date(try headers.get_text("date"))?.moment()
+}
