@@ -5,7 +5,7 @@ import ./html_text
 import ./incoming { Unreadable }
 
 // HTML is a last resort, and is never a second opinion on plain text that's unclear.
-pub fn body_text(message: mime.Part) -> Text {
+pub fn read(message: mime.Part) -> Text {
   spec plain_parts = without_files(message).body_parts("text/plain")
   spec has_plain_text = any part in plain_parts { part.headers.content_type() == "text/plain" }
   claim if has_plain_text { html_text.read never called }

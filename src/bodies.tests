@@ -1,7 +1,7 @@
 import codec
 import ./answers { Answer }
 import ./grade_lines { Numbered }
-import ./replies { answer_of, fields, read }
+import ./replies { answer_of, fields, read_reply }
 import ./samples { html, multipart, plain }
 
 const picture = "Content-Type: image/gif\nContent-ID: <logo>\n\nGIF89a"
@@ -22,21 +22,21 @@ test "HTML and attachments aren't read if there's plain text" {
   attached = "Content-Type: message/rfc822\n\nSubject: old\n\n5"
   expect answer_of(fields + multipart("alternative", ["\n1", page]))
     == Answer { grade: 1, note: "" }
-  expect read(
+  expect read_reply(
     fields + multipart("mixed", ["\n> quoted", file, attached])
   ) fails answers.Unclear.no_own_text
-  expect read(fields + multipart("mixed", [page, "\n5"])) fails Unreadable.no_readable_text
+  expect read_reply(fields + multipart("mixed", [page, "\n5"])) fails Unreadable.no_readable_text
 }
 
 test "HTML makes no difference to plain text, however unclear that is" {
   page = each(html("5"), "Content-Transfer-Encoding: base64\n" + html("NAo*!N"))
   kind = each("alternative", "mixed")
   expect answer_of(fields + multipart(kind, [plain("1"), page])) == Answer { grade: 1, note: "" }
-  expect read(fields + multipart(kind, [plain("five"), page])) fails answers.Unclear.no_grade
-  expect read(
+  expect read_reply(fields + multipart(kind, [plain("five"), page])) fails answers.Unclear.no_grade
+  expect read_reply(
     fields + multipart(kind, [plain(each("", "> 4")), page])
   ) fails answers.Unclear.no_own_text
-  expect read(
+  expect read_reply(
     fields + multipart(kind, ["Content-Transfer-Encoding: base64\n\nNAo*!N", page])
   ) fails Unreadable.damaged
   expect answer_of(fields + multipart("alternative", [page, plain("1")]))?.grade == 1
@@ -68,7 +68,7 @@ test "HTML is decoded before its tags are looked for" {
   encoding = "Content-Transfer-Encoding: quoted-printable\n\n"
   expect answer_of("{fields}{latin}{encoding}=3Cblock=\nquote>5</blockquote>3 ni=F1o")
     == Answer { grade: 3, note: "niño" }
-  expect read(
+  expect read_reply(
     "{fields}{latin}Content-Transfer-Encoding: base64\n\nNAo*!N\n"
   ) fails Unreadable.damaged
 }
@@ -78,14 +78,14 @@ test "HTML that a picture splits is read as one text" {
     == Answer { grade: 4, note: "easy" }
 
   start = each("<blockquote>", "On Monday, Ann wrote:", "<!--", "<style>")
-  expect read(
+  expect read_reply(
     fields + multipart("mixed", [html(start), picture, html("5")])
   ) fails answers.Unclear.no_own_text
 }
 
 test "a quotation goes on into the next part" {
   parts: [Str] = ["\nOn Monday, Ann wrote:", "Content-Type: image/png\n\nx", "\n5"]
-  expect read(fields + multipart("mixed", parts)) fails answers.Unclear.no_own_text
+  expect read_reply(fields + multipart("mixed", parts)) fails answers.Unclear.no_own_text
 }
 
 test "an attached HTML file is never read" {
@@ -97,7 +97,7 @@ test "an attached HTML file is never read" {
     "Content-Type: message/rfc822\n\n" + html("5"),
   )
 
-  expect read(
+  expect read_reply(
     each(fields + file, fields + multipart("mixed", [picture, file]))
   ) fails Unreadable.no_readable_text
   expect answer_of(fields + multipart("mixed", [html("1"), file])) == Answer { grade: 1, note: "" }
@@ -139,9 +139,9 @@ test "attached files make no difference to a reply, whatever they hold and where
 
   message = fields.replace("aaaa", "sheet-test") + body
   if mime.parse(message, mime.Limits {}).1 == [:too_deep] {
-    expect read(message) fails Unreadable.damaged
+    expect read_reply(message) fails Unreadable.damaged
   } else {
-    expect read(message)?.content
+    expect read_reply(message)?.content
       == :sheet("test", [Numbered { number: 1, answer: Answer { grade: 4, note: "" } }])
   }
 }
@@ -154,7 +154,7 @@ fn reply_with_file(depth: Int) -> Text {
 
 test "a deep file gives no grade, and a reply that's nested over 100 deep is refused" {
   expect answer_of(reply_with_file(99)) == Answer { grade: 4, note: "" }
-  expect read(reply_with_file(100)) fails Unreadable.damaged
+  expect read_reply(reply_with_file(100)) fails Unreadable.damaged
 }
 
 test "a file that's shown inline doesn't hide the text around it" {

@@ -49,16 +49,18 @@ test "a flashcard is told from other mail, whatever a mail service changes" {
   relayed = with_field(sent, "From", each("Flashcards <a@relay.example>", `"Flashcards" <b@x>`))
   threaded = with_field(relayed, "References", each(none, "<thread@relay.example>"))
   replaced = with_field(threaded, "Message-ID", each(none, "<1@relay.example>"))
-  expect replies.read(replaced) is none
-  expect replies.read(with_field(threaded, "Auto-Submitted", none)) is none
+  expect replies.read_reply(replaced) is none
+  expect replies.read_reply(with_field(threaded, "Auto-Submitted", none)) is none
 
   bounce = with_field(replaced, "From", "Mail Delivery <postmaster@relay.example>")
-  expect replies.read(bounce) fails incoming.Unreadable.automatic
-  expect replies.read(with_field(replaced, "Subject", "News")) fails incoming.Unreadable.no_tag
+  expect replies.read_reply(bounce) fails incoming.Unreadable.automatic
+  expect replies.read_reply(
+    with_field(replaced, "Subject", "News")
+  ) fails incoming.Unreadable.no_tag
 
   // A learner may reply from the flashcards' own address and name.
   typed = with_field(with_field(threaded, "Message-ID", "<r@x>"), "Auto-Submitted", none)
-  expect replies.read(typed.cut_text("\n\n").0 + "\n\n4\n")?.content
+  expect replies.read_reply(typed.cut_text("\n\n").0 + "\n\n4\n")?.content
     == :card("0123456789ab", answers.Answer { grade: 4, note: "" })
 }
 

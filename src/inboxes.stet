@@ -2,11 +2,10 @@
 
 import time { Date }
 import zone { Zone }
-import extra/mime
 import ./answers
 import ./decks { Deck }
 import ./grade_lines { BadNumber, Numbered }
-import ./incoming
+import ./incoming { Mail }
 import ./joined
 import ./mbox
 import ./replies { Reply }
@@ -49,7 +48,10 @@ pub fn Inbox.add_mailbox(
 ) {
   // A single message gives at most one review, which is read from all of it as it was saved.
   claim if not mbox.is_mbox(name, file) { @dated.size <= (old @dated).size + 1 }
-  claim before replies.read(bytes) { mbox.is_mbox(name, file) or bytes == mbox.only_message(file) }
+  claim before replies.read(mail) {
+    mbox.is_mbox(name, file) or identical(mail, incoming.parse(mbox.only_message(file)))
+  }
+
   claim if not mbox.is_mbox(name, file) and not mbox.only_message(file).is_empty() {
     Inbox.add_message called
   }
@@ -68,19 +70,20 @@ fn Inbox.add_message(
   schedule: Schedule,
   calendar: Calendar,
 ) {
-  spec is_joined = joined.has_joined_message(message.bytes)
-  spec is_repeat = incoming.message_id(mime.Headers.parse(message.bytes)) is some(seen)
-    and schedule.applied.has(seen)
+  spec parsed = incoming.parse(message.bytes)
+  spec is_joined = joined.has_joined_message(parsed)
+  spec is_repeat =
+    incoming.message_id(parsed.whole_headers()) is some(seen) and schedule.applied.has(seen)
   claim (old @dated).is_prefix_of(@dated) and (old @problems).is_prefix_of(@problems)
 
   // A message is reviewed or reported, never both, unless it's just a repeat or our own mail.
   claim @dated.size + @problems.size - (old @dated).size - (old @problems).size
-    == if not is_joined and (is_repeat or replies.read(message.bytes) returns none) { 0 } else { 1 }
+    == if not is_joined and (is_repeat or replies.read(parsed) returns none) { 0 } else { 1 }
 
   // Just the new replies that are understood and fit the deck become reviews.
   claim if not is_joined
       and not is_repeat
-      and replies.read(message.bytes) returns some(reply)
+      and replies.read(parsed) returns some(reply)
       and fits(reply, deck, history, calendar) {
     @dated.size == (old @dated).size + 1
       and @dated.last() is some(added)
@@ -90,20 +93,21 @@ fn Inbox.add_message(
     @dated.size == (old @dated).size
   }
 
+  mail = incoming.parse(message.bytes)
+
   // Even a repeat, a flashcard or a sheet may have a new reply joined to it.
-  if joined.has_joined_message(message.bytes) {
-    @problems.push(to_problem(name, message, joined_reason))
+  if joined.has_joined_message(mail) {
+    @problems.push(to_problem(name, message.line, mail, joined_reason))
     return
   }
 
   // This comes next, so that an old reply isn't reported once its card has left the deck.
-  headers = mime.Headers.parse(message.bytes)
-  if incoming.message_id(headers) is some(id) and schedule.applied.has(id) {
+  if incoming.message_id(mail.whole_headers()) is some(id) and schedule.applied.has(id) {
     @seen_before += 1
     return
   }
 
-  @add_reply(message.bytes, deck, history, calendar) catch e {
+  @add_reply(mail, deck, history, calendar) catch e {
     reason: Text = match e {
       incoming.Unreadable(why) => why.message
       answers.Unclear(why) => why.message
@@ -112,13 +116,13 @@ fn Inbox.add_message(
       Mismatch(why) => why.message
     }
 
-    @problems.push(to_problem(name, message, reason))
+    @problems.push(to_problem(name, message.line, mail, reason))
   }
 }
 
-fn to_problem(file: Str, message: mbox.Message, reason: Str) -> Problem {
-  subject = mime.Headers.parse(message.bytes).get_text("subject") else ""
-  Problem { file, line: message.line, subject, reason }
+fn to_problem(file: Str, line: Int, mail: Mail, reason: Str) -> Problem {
+  subject = mail.whole_headers().get_text("subject") else ""
+  Problem { file, line, subject, reason }
 }
 
 // In the order that they were written, since a mailbox may have the newest first. The day that each
@@ -134,8 +138,8 @@ pub fn Inbox.reviews(self) -> List<Review> {
     .map(each => each.review)
 }
 
-fn Inbox.add_reply(edit self, bytes: [u8], deck: Deck, history: History, calendar: Calendar) {
-  reply = replies.read(bytes) else return
+fn Inbox.add_reply(edit self, mail: Mail, deck: Deck, history: History, calendar: Calendar) {
+  reply = replies.read(mail) else return
   @dated.push(DatedReview { sent: reply.sent, review: to_review(reply, deck, history, calendar) })
 }
 

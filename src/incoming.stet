@@ -12,6 +12,30 @@ pub table Unreadable | message: Str {
   no_readable_text   | "it has no plain text, so set your mail program to send that too"
 }
 
+// A message is parsed once, and this is passed to all that look at it.
+pub type Mail {
+  pub readonly bytes: [u8],
+  pub readonly root: mime.Part,
+  pub readonly is_damaged: Bool,
+  uncut_headers: mime.Headers?,
+}
+
+pub fn parse(bytes: [u8]) -> Mail {
+  spec parsed = mime.parse(bytes, mime.Limits {})
+  claim result.bytes == bytes and identical(result.root, parsed.0)
+  claim result.is_damaged == not parsed.1.is_empty()
+
+  (root, problems) = mime.parse(bytes, mime.Limits {})
+  is_damaged = not problems.is_empty()
+
+  // The damage may be a header that's too long, which the parser cuts short.
+  uncut_headers = if is_damaged { mime.Headers.parse(bytes) } else { none }
+  Mail { bytes, root, is_damaged, uncut_headers }
+}
+
+// Even a message that can't be read is known by its Message-ID, and is reported by its subject.
+pub fn Mail.whole_headers(self) -> read mime.Headers { @uncut_headers else @root.headers }
+
 pub fn message_id(headers: mime.Headers) -> Text? {
   ids_in(headers, "message-id").first_where(id => not id.is_empty())
 }

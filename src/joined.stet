@@ -1,14 +1,14 @@
 // Notices a message that has another joined to it, as after `cat *.eml`.
 
 import extra/mime
-import ./incoming
+import ./incoming { Mail }
 
 // Whether another message follows this one's text, as it does if saved messages were joined with no
 // "From " line between them. A quotation may copy the header of an earlier message in the
 // conversation, and an attachment may be a message, so those don't count.
-pub fn has_joined_message(bytes: [u8]) -> Bool {
-  (message, _) = mime.parse(bytes, mime.Limits {})
-  tail = after_parts(message, bytes) else message.body
+pub fn has_joined_message(mail: Mail) -> Bool {
+  message = mail.root
+  tail = after_parts(message, mail.bytes) else message.body
   is_html = message.headers.content_type() == "text/html"
   earlier = Set.of(incoming.earlier_ids(message.headers))
   (copied_ids(tail, is_html) + run_on_ids(tail)).any(id => not earlier.has(id))

@@ -6,18 +6,20 @@ const id_field = "Message-ID: <r1@example.org>\n"
 const reply_field = "In-Reply-To: <vocab-2027-01-07-aaaa@example.com>\n"
 pub const fields = id_field + reply_field
 
+pub fn read_reply(message: [u8]) -> Reply? { read(incoming.parse(message)) }
+
 pub fn answer_of(message: Str) -> Answer? {
-  :card(_, answer) = (try read(message)).content else return none
+  :card(_, answer) = (try read_reply(message)).content else return none
   answer
 }
 
 fn card_of(extra_fields: Str) -> Text? {
-  :card(id, _) = (try read("{id_field}{extra_fields}\n4\n")).content else return none
+  :card(id, _) = (try read_reply("{id_field}{extra_fields}\n4\n")).content else return none
   id
 }
 
 test "a plain reply is read" {
-  expect read("{fields}Date: Thu, 7 Jan 2027 10:00:00 +0100\n\n4 easy\n\n> 2\n") == Reply {
+  expect read_reply("{fields}Date: Thu, 7 Jan 2027 10:00:00 +0100\n\n4 easy\n\n> 2\n") == Reply {
     message_id: "r1@example.org",
     asked: january(7),
     sent: january(7).start_of_day() + 9h,
@@ -44,11 +46,11 @@ test "what's quoted in HTML gives no grade and no note" {
     "<hr><div><b>From:</b> Ann<br>\n<b>Sent:</b> Monday</div><div>5</div>",
   )
 
-  expect read(fields + html(quotation)) fails answers.Unclear.no_own_text
+  expect read_reply(fields + html(quotation)) fails answers.Unclear.no_own_text
   expect answer_of(fields + html("2{quotation}Ann")) == Answer { grade: 2, note: "" }
 
   to_sheet = fields.replace("aaaa", "sheet-test")
-  expect read(to_sheet + html("1: 2" + quotation.replace("5<", "2: 5<")))?.content
+  expect read_reply(to_sheet + html("1: 2" + quotation.replace("5<", "2: 5<")))?.content
     == :sheet("test", [Numbered { number: 1, answer: Answer { grade: 2, note: "" } }])
 }
 
@@ -99,57 +101,65 @@ test "however an earlier reply's header is copied, its grades don't count" (wrap
     + laid_out(["2: 5"[..]] + gap + header + ["", "1: 0"], layout)
 
   if above is :rule or (label.is_known and layout is not :paragraphs) {
-    expect read(message)?.content
+    expect read_reply(message)?.content
       == :sheet("test", [Numbered { number: 2, answer: Answer { grade: 5, note: "" } }])
   } else if above is not :nothing or layout is :paragraphs {
-    expect read(message) fails grade_lines.BadNumber { number: "1", .. }
+    expect read_reply(message) fails grade_lines.BadNumber { number: "1", .. }
   } else {
     // This is README.md's limit: an unknown header directly below a grade passes for its note.
-    expect read(message)?.content is some(:sheet(_, [_, _]))
+    expect read_reply(message)?.content is some(:sheet(_, [_, _]))
   }
 }
 
 test "a damaged reply is refused" {
-  expect read("{fields}Content-Transfer-Encoding: base64\n\nNAo*!N\n") fails Unreadable.damaged
-  expect read(fields + multipart("mixed", ["\n4"]).trim_suffix("--b--\n")) fails Unreadable.damaged
+  expect read_reply(
+    "{fields}Content-Transfer-Encoding: base64\n\nNAo*!N\n"
+  ) fails Unreadable.damaged
+  expect read_reply(
+    fields + multipart("mixed", ["\n4"]).trim_suffix("--b--\n")
+  ) fails Unreadable.damaged
 }
 
 test "a reply needs a Message-ID" {
-  expect read("{each("", "Message-ID: <>\n")}{reply_field}\n4\n") fails Unreadable.no_message_id
+  expect read_reply(
+    "{each("", "Message-ID: <>\n")}{reply_field}\n4\n"
+  ) fails Unreadable.no_message_id
 }
 
 test "a Message-ID is kept exactly, even if it looks a little like a flashcard's" {
   id = each("AbC@Example.org", "vocab-1@vocab.example", "re-vocab-2027-01-07-aaaa@example.org")
-  expect read("Message-ID: <{id}>\n{reply_field}\n4\n")?.message_id == id
+  expect read_reply("Message-ID: <{id}>\n{reply_field}\n4\n")?.message_id == id
 }
 
 test "a reply is read, whatever its Message-ID adds to the flashcard's" (extra: List<u8>) {
   added = each("re-", ".1", "vocab-") + codec.hex(extra)
   tag = "vocab-2027-01-07-aaaa"
   id = each("{added}{tag}@example.org", "{tag}{added}@example.org", "{added}@{tag}")
-  expect read("Message-ID: <{id}>\n{reply_field}\n4\n")?.message_id == id
+  expect read_reply("Message-ID: <{id}>\n{reply_field}\n4\n")?.message_id == id
 }
 
 test "an automatic reply is refused" {
-  expect read("{fields}Auto-Submitted: auto-replied\n\n2 weeks away\n") fails Unreadable.automatic
+  expect read_reply(
+    "{fields}Auto-Submitted: auto-replied\n\n2 weeks away\n"
+  ) fails Unreadable.automatic
   expect answer_of("{fields}Auto-Submitted: No\n\n2\n")?.grade == 2
 }
 
 test "a flashcard isn't a reply" {
-  expect read("Message-ID: <vocab-2027-01-07-aaaa@example.com>\n\nQuestion: tres\n") is none
+  expect read_reply("Message-ID: <vocab-2027-01-07-aaaa@example.com>\n\nQuestion: tres\n") is none
 }
 
 test "no header or body causes a panic" (header: List<u8>, body: List<u8>) {
   message =
     concat([fields, each("", "Content-Type: multipart/mixed; boundary=b\n"), header, "\n\n", body])
-  _ = joined.has_joined_message(message)
-  _ = read(message) catch _ { return }
+  _ = joined.has_joined_message(incoming.parse(message))
+  _ = read_reply(message) catch _ { return }
 }
 
 test "a reply to a sheet is read, even if its Message-ID is built from the sheet's" {
   tag = "vocab-2027-01-07-sheet-test"
   id = each("r1", "re-{tag}", "{tag}.1", "{tag}-re")
   numbered = Numbered { number: 3, answer: Answer { grade: 2, note: "" } }
-  expect read("Message-ID: <{id}@x>\nIn-Reply-To: <{tag}@x>\n\n3: 2\n")?.content
+  expect read_reply("Message-ID: <{id}@x>\nIn-Reply-To: <{tag}@x>\n\n3: 2\n")?.content
     == :sheet("test", [numbered])
 }

@@ -104,7 +104,7 @@ test "a sheet has its tag, instructions, the fronts, a gap and the answers" {
 test "a sheet is passed over, even if a mail service changes its id or its heading" {
   text = written([front_at(0)], deck_of(1))
   changed = each("<vocab-", "Auto-Submitted", "Flashcards")
-  expect replies.read(text.replace(changed, "X{changed}")) is none
+  expect replies.read_reply(text.replace(changed, "X{changed}")) is none
 }
 
 test "a deck id that was edited is either refused or found again" (id: Text) {
@@ -116,7 +116,7 @@ test "a deck id that was edited is either refused or found again" (id: Text) {
 
   subject = mime.Headers.parse(text).get_text("subject") else ""
   expect tags.find_tag(subject) == Tag { topic: :sheet(deck_id), day: january(10) }
-  expect replies.read(text) is none
+  expect replies.read_reply(text) is none
 }
 
 test "no line of a sheet passes for a grade line" (front: Text, back: Text, note: Text) {
