@@ -6,7 +6,7 @@ import ./incoming { Unreadable }
 
 // HTML is a last resort, and is never a second opinion on plain text that's unclear.
 pub fn read(message: mime.Part) -> Text {
-  spec plain_parts = without_files(message).body_parts("text/plain")
+  spec plain_parts = all_but_files(message).body_parts("text/plain")
   spec has_plain_text = any part in plain_parts { part.headers.content_type() == "text/plain" }
   claim if has_plain_text { html_text.read never called }
   claim if has_plain_text and succeeds { result == plain_text(plain_parts) }
@@ -50,6 +50,7 @@ fn html_source(message: mime.Part) -> Text {
 // Files are removed before the text is looked for, since `body_parts` would search one that has
 // parts, such as a saved web page, and might choose it over the learner's own text.
 fn without_files(part: mime.Part) -> mime.Part {
+  claim identical(result, all_but_files(part))
   claim if not is_file(part.headers) { has_no_file(result) }
 
   var parts = List<mime.Part>()
@@ -57,6 +58,14 @@ fn without_files(part: mime.Part) -> mime.Part {
     if not is_file(inner.headers) { parts.push(without_files(inner)) }
   }
 
+  mime.Part { ..part, parts }
+}
+
+// Every part that isn't a file or inside one, unchanged and in its place. This is for the claims,
+// so keep it apart from `without_files`.
+spec fn all_but_files(part: mime.Part) -> mime.Part {
+  parts =
+    part.parts.filter_map(inner => if is_file(inner.headers) { none } else { all_but_files(inner) })
   mime.Part { ..part, parts }
 }
 
