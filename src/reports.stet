@@ -19,7 +19,7 @@ pub fn review_lines(review: Review, outcome: Outcome) -> List<Text> {
   :applied(effects) = outcome else return []
   review.marks.map((front, mark) => {
     effect = match effects[front] {
-      :rescheduled(entry) => "next due {due_text(entry)}"
+      :rescheduled(entry, _) => "next due {due_text(entry)}"
       :not_due => "not counted, since that review was already graded"
       :left_deck => "not counted, since it has left the deck"
     }

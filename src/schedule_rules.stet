@@ -62,7 +62,7 @@ pub spec fn is_failed(review: Review, front: Text) -> Bool {
 }
 
 pub spec fn rescheduled_to(outcome: Outcome, front: Text) -> Entry? {
-  if outcome is :applied(effects) and effects.get(front) is some(:rescheduled(entry)) {
+  if outcome is :applied(effects) and effects.get(front) is some(:rescheduled(entry, _)) {
     entry
   } else {
     none

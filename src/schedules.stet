@@ -23,7 +23,9 @@ pub data Entry { progress: Progress, reviewed: Date, note: Text }
 
 // An applied review has an effect for each of its marks.
 pub type Outcome = applied(Map<Text, Effect>) | already_applied
-pub type Effect = rescheduled(Entry) | not_due | left_deck
+
+// `lowers_ease` is true just for a failure that has lowered the card's ease.
+pub type Effect = rescheduled(entry: Entry, lowers_ease: Bool) | not_due | left_deck
 
 // The maps' keys are cards' fronts. A card that leaves the deck stays here, in case it comes back.
 pub type Schedule {
@@ -288,6 +290,9 @@ fn Schedule.apply(edit self, review: Review) -> Outcome {
 
   if @applied.has(review.message_id) { return :already_applied }
 
+  // Every effect is worked out before any is stored. `effect` needs each card to be within the
+  // limits that the earlier replies set, so that the one which this reply adds is still there to be
+  // used.
   var effects = Map<Text, Effect>()
   for front, mark in review.marks {
     invariant every done: Text {
@@ -304,36 +309,22 @@ fn Schedule.apply(edit self, review: Review) -> Outcome {
   @applied.add(review.message_id)
   for front, effect in effects {
     invariant every done: Text {
-      if effects.get(done) is some(:rescheduled(entry)) and not _rest.has(done) {
+      if effects.get(done) is some(:rescheduled(entry, lowers_ease)) and not _rest.has(done) {
         @entries.get(done) == entry
           and days_lowered(self, done)
-            == days_lowered(old self, done)
-              + if is_lowered_by_failure((old @entries).get(done), entry) {
-                [entry.reviewed]
-              } else {
-                []
-              }
+            == days_lowered(old self, done) + if lowers_ease { [entry.reviewed] } else { [] }
       } else {
         @entries.get(done) == (old @entries).get(done)
           and days_lowered(self, done) == days_lowered(old self, done)
       }
     }
 
-    :rescheduled(entry) = effect else continue
-    if is_lowered_by_failure(@entries.get(front), entry) {
-      @lowered_on.get_or_insert(front, []).push(entry.reviewed)
-    }
-
+    :rescheduled(entry, lowers_ease) = effect else continue
+    if lowers_ease { @lowered_on.get_or_insert(front, []).push(entry.reviewed) }
     @entries[front] = entry
   }
 
   :applied(effects)
-}
-
-// Only a failure leaves a card with no repetitions.
-fn is_lowered_by_failure(before: Entry?, after: Entry) -> Bool {
-  after.progress.repetitions == 0
-    and after.progress.ease < (before?.progress else Progress.new()).ease
 }
 
 // What one mark of a new review does to its card.
@@ -347,10 +338,13 @@ fn Schedule.effect(self, front: Str, mark: Mark, review: Review) -> Effect {
   claim (result is :not_due)
     == (mark.is_in_deck and grade >= 3 and not @is_due(front, review.asked))
 
-  claim if result is :rescheduled(entry) { standing_of(entry, after.lowered_on) == after }
+  claim if result is :rescheduled(entry, lowers_ease) {
+    standing_of(entry, days_lowered(self, front) + if lowers_ease { [entry.reviewed] } else { [] })
+      == after
+  }
 
-  claim if result is :rescheduled(entry) { is_within(entry, head_start + @applied.size + 1) }
-  claim if result is :rescheduled(entry)
+  claim if result is :rescheduled(entry, _) { is_within(entry, head_start + @applied.size + 1) }
+  claim if result is :rescheduled(entry, _)
       and @is_due(front, review.asked)
       and (grade >= 3 or not days_lowered(self, front).has(review.answered)) {
     entry.progress == (@entries.get(front)?.progress else Progress.new()).after(grade)
@@ -362,6 +356,8 @@ fn Schedule.effect(self, front: Str, mark: Mark, review: Review) -> Effect {
   was_due = @is_due(front, review.asked)
   if sm2.is_pass(mark.answer.grade) and not was_due { return :not_due }
 
+  // The limit on a card's ease grows with the replies applied. A Set holds fewer than this, so the
+  // ease times an interval fits in an Int.
   prove @applied.size < 1 << 32
 
   // Only a due card's interval grows, and that one fits between two dates.
@@ -369,24 +365,25 @@ fn Schedule.effect(self, front: Str, mark: Mark, review: Review) -> Effect {
     last.interval_days * last.ease.units <= calendar_days * last.ease.units
   }
 
-  :rescheduled(@reviewed_entry(front, mark.answer, review.answered, was_due))
+  @rescheduled(front, mark.answer, review.answered, was_due)
 }
 
-inline fn Schedule.reviewed_entry(
+inline fn Schedule.rescheduled(
   self,
   front: Str,
   answer: Answer,
   day: Date,
   was_due: Bool,
-) -> Entry {
+) -> Effect {
   before = @entries.get(front)
   last = before?.progress else Progress.new()
+  is_failure = not sm2.is_pass(answer.grade)
 
   // Failing another copy of a card that has just been failed is still the same lapse. So is any
   // failure from a day that has already lowered its ease.
-  is_same_lapse = not sm2.is_pass(answer.grade)
+  is_same_lapse = is_failure
     and ((last.repetitions == 0 and not was_due) or @lowered_on.get(front)?.has(day) == true)
   progress = if is_same_lapse { last.restarted() } else { last.after(answer.grade) }
   note = if answer.note.is_empty() { before?.note else "" } else { answer.note }
-  Entry { progress, reviewed: day, note }
+  :rescheduled(Entry { progress, reviewed: day, note }, is_failure and progress.ease < last.ease)
 }
