@@ -38,7 +38,7 @@ pub fn create(folder: Path, to: Address, from: Address) {
   if not io.exists("{folder}/cards.csv") { io.save_new("{folder}/cards.csv", decks.empty_file) }
 
   settings = Settings { deck_id: codec.hex(Random.bytes(deck_id_bytes)), to, from }
-  io.save_new("{folder}/settings.json", json.pretty(json.encode(settings)) + "\n")
+  io.save_new("{folder}/settings.json", to_json(settings))
 }
 
 pub fn set_sheet_limits(folder: Path, limits: Limits?) {
@@ -46,7 +46,7 @@ pub fn set_sheet_limits(folder: Path, limits: Limits?) {
 
   _lock = lock(folder)
   settings = Settings { ..load_settings(folder), sheets: limits }
-  io.save("{folder}/settings.json", json.pretty(json.encode(settings)) + "\n")
+  io.save("{folder}/settings.json", to_json(settings))
 }
 
 // Hold this from `load` until the last save, so that two runs take turns.
@@ -58,8 +58,8 @@ pub fn load(folder: Path) -> Contents {
     addresses: Addresses { sender: to_smtp(settings.from), learner: to_smtp(settings.to) },
     sheet_limits: settings.sheets,
     deck: load_deck("{folder}/cards.csv", settings.deck_id),
-    schedule: load_schedule("{folder}/schedule.json"),
-    history: load_history("{folder}/sheets.json"),
+    schedule: load_json<Schedule>("{folder}/schedule.json") else Schedule.new(),
+    history: load_json<History>("{folder}/sheets.json") else History.new(),
   }
 }
 
@@ -68,12 +68,8 @@ fn to_smtp(address: Address) -> smtp.Address {
 }
 
 fn load_settings(folder: Path) -> Settings {
-  path: Path = "{folder}/settings.json"
-  saved = io.read(path) catch io.Error { reason: :missing, .. } {
-    fail error.other("{folder} has no deck, so start one with `vocab init`")
-  }
-
-  json.decode_saved<Settings>(saved) catch e { fail error.other("{path}: {e}") }
+  load_json<Settings>("{folder}/settings.json")
+    else fail error.other("{folder} has no deck, so start one with `vocab init`")
 }
 
 fn load_deck(path: Path, deck_id: Str) -> Deck {
@@ -81,22 +77,20 @@ fn load_deck(path: Path, deck_id: Str) -> Deck {
   decks.parse(deck_id, text) catch e { fail error.other("{path}: {e}") }
 }
 
-fn load_schedule(path: Path) -> Schedule {
-  saved = io.read(path) catch io.Error { reason: :missing, .. } { return Schedule.new() }
-  json.decode_saved<Schedule>(saved) catch e { fail error.other("{path}: {e}") }
+// Returns none if there's no such file.
+fn load_json<T: Json + Owned>(path: Path) -> T? {
+  saved = io.read(path) catch io.Error { reason: :missing, .. } { return none }
+  json.decode_saved<T>(saved) catch e { fail error.other("{path}: {e}") }
 }
 
-fn load_history(path: Path) -> History {
-  saved = io.read(path) catch io.Error { reason: :missing, .. } { return History.new() }
-  json.decode_saved<History>(saved) catch e { fail error.other("{path}: {e}") }
-}
+fn to_json<T: Json>(value: T) -> Text { json.pretty(json.encode(value)) + "\n" }
 
 pub fn save_history(folder: Path, history: History) {
-  io.save("{folder}/sheets.json", json.pretty(json.encode(history)) + "\n")
+  io.save("{folder}/sheets.json", to_json(history))
 }
 
 pub fn save_schedule(folder: Path, schedule: Schedule) {
-  io.save("{folder}/schedule.json", json.pretty(json.encode(schedule)) + "\n")
+  io.save("{folder}/schedule.json", to_json(schedule))
 }
 
 pub fn save_to_outbox(folder: Path, messages: [(Tag, Text)]) {
