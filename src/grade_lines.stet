@@ -1,4 +1,5 @@
 // Reads the numbered grades and notes from the text of a reply to a sheet.
+part grade_line_rules
 
 import unicode
 import ./answers { Answer }
@@ -64,45 +65,112 @@ pub fn read(text: Str) -> List<Numbered> {
     }
   }
 
+  // A colon is given as the reason only if there is such a line.
+  claim if fails BadNumber { flaw: :below_colon, .. } {
+    any at, line in own_lines {
+      is_grade_line(line) and any above in 0..at { is_stray_colon(own_lines, above) }
+    }
+  }
+
   lines = quoting.trimmed_lines(text)
   quoting.Split { own, ending } = quoting.split(lines)
   sections = to_sections(own)
 
-  // A reply is reported for the first flaw that's found, so the order of these checks shows.
+  // A reply is reported for the first flaw that's found, so keep these checks in this order.
   check_ending(ending, sections.last())
   first = own.first_where(line => not quoting.is_gap(line)) else fail answers.Unclear.no_own_text
   if not is_grade_line(first) { fail NoGradeLine {} }
-  numbered = sections.map(section => section.read())
-  for at in 1..sections.size {
-    if sections[at - 1].may_begin_quotation() { fail sections[at].bad_number(:below_colon) }
+
+  var numbered = List<Numbered>()
+  for done, section in sections {
+    invariant numbered.size == done
+    invariant every at, given in numbered { is_read_of(given, sections[at]) }
+
+    numbered.push(section.read())
+  }
+
+  prove every at, given in numbered {
+    every line_at in 0..own.size {
+      if is_section_at(sections[at], own, line_at) { is_read_at(given, own, line_at) }
+    }
+  } by {
+    read_section(given, sections[at], own, line_at)
+  }
+
+  // Not every wording of a copied header or an attribution can be known, but nearly all have a
+  // colon. The grades below one may be old or new, so neither reading them nor leaving them out is
+  // safe.
+  if sections.first_where(section => section.is_below_colon) is some(doubtful) {
+    fail doubtful.bad_number(:below_colon)
   }
 
   numbered
 }
 
-// A grade line, and the lines below it as far as the next. `digits` are its number, and `graded` is
-// the rest of it. The first `note_size` of the lines below go on with its note.
-data Section { digits: Str, graded: Str, below: [Str], note_size: Size }
-  where note_size <= below.size
+// A grade line, and what's below it.
+data Section {
+  digits: Str,           // Its number.
+  graded: Str,           // The rest of the line, which should begin with a grade.
+  below: [Str],          // The lines down to the next grade line.
+  note: [Str],           // The first few of those, which go on with its note.
+  is_below_colon: Bool,  // Whether an earlier line has a colon that may begin a quotation.
+}
 
 fn to_sections(own: [Str]) -> List<Section> {
-  var sections = List<Section>()
+  claim result.size == own.count(is_grade_line)
+  claim every section in result {
+    any at in 0..own.size { is_section_at(section, own, at) }
+  }
+
+  claim every at, line in own {
+    if is_grade_line(line) {
+      any section in result { is_section_at(section, own, at) }
+    }
+  }
+
+  var sections = List<Section>(), note_end = 0, is_below_colon = false
   for at, line in own {
-    (digits, graded) = split_number(line) else continue
-    rest = own[at + 1..]
-    below = rest[..rest.find_where(is_grade_line) else rest.size]
-    sections.push(Section { digits, graded, below, note_size: quoting.paragraph_size(below) })
+    invariant is_below_colon == any above in 0..at { is_stray_colon(own, above) }
+    invariant is_in_answer(own, at - 1) == (0 < at <= note_end)
+    invariant note_end <= own.size and every inside in at..note_end { may_be_in_note(own[inside]) }
+    invariant if 0 < note_end < own.size { not may_be_in_note(own[note_end]) }
+    invariant every section in sections {
+      any done in 0..at { is_section_at(section, own, done) }
+    }
+
+    invariant every done in 0..at {
+      if is_grade_line(own[done]) {
+        any section in sections { is_section_at(section, own, done) }
+      }
+    }
+
+    prove if at < note_end { may_be_in_note(line) and is_in_answer(own, at - 1) }
+    prove is_in_answer(own, at) == (is_grade_line(line) or at < note_end) by {
+      unfold is_in_answer(own, at) 1
+    }
+
+    if split_number(line) is some((digits, graded)) {
+      rest = own[at + 1..]
+      below = rest[..rest.find_where(is_grade_line) else rest.size]
+      note = below[..quoting.paragraph_size(below)]
+      sections.push(Section { digits, graded, below, note, is_below_colon })
+      note_end = at + 1 + note.size
+    } else if at >= note_end and not quoting.is_quoted(line) and quoting.has_colon(line) {
+      is_below_colon = true
+    }
   }
 
   sections
 }
 
 fn Section.read(self) -> Numbered {
+  claim if succeeds { is_read_of(result, self) }
+  claim never fails BadNumber { flaw: :below_colon, .. }
+
   if flaw_in(@digits, @graded, @below) is some(flaw) { fail @bad_number(flaw) }
-  note = @below[..@note_size]
-  @check_note(note)
+  @check_note(@note)
   number = to_number(@digits) else panic("flaw_in has read it")
-  Numbered { number, answer: answers.from_lines(@graded, note) }
+  Numbered { number, answer: answers.from_lines(@graded, @note) }
 }
 
 // Returns none if a grade line has a number that a sheet could have, and one clear grade.
@@ -117,18 +185,14 @@ fn Section.check_note(self, lines: [Str]) {
   if lines.any(begins_with_number) { fail @bad_number(:runs_on) }
 }
 
-// Not every wording of a copied header or an attribution can be known, but nearly all have a colon.
-// The grades below one may be old or new, so neither reading them nor leaving them out is safe.
-fn Section.may_begin_quotation(self) -> Bool {
-  @below[@note_size..].any(line => not quoting.is_quoted(line) and quoting.has_colon(line))
-}
-
 fn Section.bad_number(self, flaw: Flaw) -> BadNumber { BadNumber { number: @digits, flaw } }
 
 // The learner's own line can look like an attribution, as "2:" or "(2) no idea:" does above a
 // quotation. To end the new text there would apply just part of the reply, and to read on might
 // take a grade from a quotation.
 fn check_ending(ending: [Str], last: Section?) {
+  claim never fails BadNumber { flaw: :below_colon, .. }
+
   for line in ending {
     (digits, graded) = split_number(line) else continue
     flaw = flaw_in(digits, graded, [])
@@ -141,7 +205,7 @@ fn check_ending(ending: [Str], last: Section?) {
   }
 
   // With no gap above the ending, any of its lines that can't be a date may be more of the note.
-  if last is some(section) and section.note_size == section.below.size {
+  if last is some(section) and section.note.size == section.below.size {
     section.check_note(ending.filter(line => not may_be_date(line)))
   }
 }
@@ -157,17 +221,20 @@ fn is_minutes(text: Str) -> Bool {
 
 fn is_grade_line(line: Str) -> Bool { split_number(line) is not none }
 
-// Returns the digits of a grade line's number, and the text that should begin with its grade. Lines
-// have been trimmed, so a full stop at the end may have had a space after it.
+// Returns the digits of a grade line's number, and the text that should begin with its grade.
 fn split_number(line: Str) -> (Str, Str)? {
   claim if result is not none { not line.starts_with(">") }
 
   (digits, after_number) = unicode.split_prefix_where(line, unicode.is_digit)
   if digits.is_empty() { return none }
-  mark = try after_number.chars.first()
-  rest = after_number[mark.utf8_size()..]
-  is_full_stop = mark == '.' and (rest.chars.first() else ' ').is_space()
-  if quoting.is_colon(mark) or is_full_stop { (digits, quoting.trimmed(rest)) } else { none }
+  rest = try (quoting.after_colon(after_number) else after_full_stop(after_number))
+  (digits, quoting.trimmed(rest))
+}
+
+// Lines have been trimmed, so a full stop at the end may have had a space after it.
+fn after_full_stop(text: Str) -> Str? {
+  rest = try text.strip_prefix(".")
+  if (rest.chars.first() else ' ').is_space() { rest } else { none }
 }
 
 // Returns none if it's too large. The digits may be in any script, as a grade's may.
@@ -189,36 +256,4 @@ fn begins_with_bracketed_number(line: Str) -> Bool {
   inside = line.strip_prefix("(") else line.strip_prefix("（") else return false
   (digits, rest) = unicode.split_prefix_where(inside, unicode.is_digit)
   not digits.is_empty() and rest.chars.first() is some(')' | '）')
-}
-
-// An unquoted line with a colon, which is neither a grade line nor part of a note.
-spec fn is_stray_colon(lines: [Str], at: Int) -> Bool {
-  0 <= at < lines.size
-    and (lines[at].contains(":") or lines[at].contains("："))
-    and not lines[at].starts_with(">")
-    and not is_in_answer(lines, at)
-}
-
-// A grade line, or one below it with no blank or quoted line in between.
-spec fn is_in_answer(lines: [Str], at: Int) -> Bool {
-  0 <= at < lines.size
-    and not lines[at].is_empty()
-    and not lines[at].starts_with(">")
-    and (is_grade_line(lines[at]) or (at > 0 and is_in_answer(lines, at - 1)))
-}
-
-// The number and the grade are those of the line at `at`. The note is from that line and from those
-// directly below it that aren't blank, quoted or grade lines.
-spec fn is_read_at(given: Numbered, lines: [Str], at: Int) -> Bool {
-  0 <= at < lines.size and is_read_from(given, lines[at], lines[at + 1..])
-}
-
-spec fn is_read_from(given: Numbered, line: Str, below: [Str]) -> Bool {
-  split_number(line) is some((digits, rest))
-    and to_number(digits) == given.number
-    and any size in 0..=below.size {
-      answers.is_read_from(given.answer, rest, below[..size]) and every under in below[..size] {
-        not under.is_empty() and not under.starts_with(">") and not is_grade_line(under)
-      }
-    }
 }

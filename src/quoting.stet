@@ -5,6 +5,9 @@ import unicode
 // Mail programs wrap a long "On … wrote:" line over as many as this.
 const max_attribution_lines = 4
 
+// Chinese and Japanese keyboards type the second.
+const colons: [Str; 2] = [":", "："]
+
 // What Outlook calls the From field, in the header that it puts above an unmarked quotation.
 const from_labels: List<Text> = [
   "From", "Von", "De", "Da", "Van", "Fra", "Från", "Od", "От", "差出人", "发件人", "보낸 사람",
@@ -118,10 +121,14 @@ pub fn is_gap(line: Str) -> Bool { line.is_empty() or is_quoted(line) }
 
 pub fn is_quoted(line: Str) -> Bool { line.starts_with(">") }
 
-// Chinese and Japanese keyboards type the full-width one.
-pub fn is_colon(c: Char) -> Bool { c is ':' | '：' }
+pub fn has_colon(line: Str) -> Bool { colons.any(colon => line.contains(colon)) }
 
-pub fn has_colon(line: Str) -> Bool { line.chars.any(is_colon) }
+fn ends_with_colon(line: Str) -> Bool { colons.any(colon => line.ends_with(colon)) }
+
+// Returns none if the text doesn't begin with a colon.
+pub fn after_colon(text: Str) -> Str? {
+  text.strip_prefix(try colons.first_where(colon => text.starts_with(colon)))
+}
 
 pub fn trimmed_lines(text: Str) -> List<Str> {
   claim result.size == text.lines().size
@@ -216,8 +223,6 @@ fn first_word(line: Str) -> Str {
   unicode.split_prefix_where(unquoted, c => not is_invisible(c)).0
 }
 
-fn ends_with_colon(line: Str) -> Bool { line.chars.last() is some(c) and is_colon(c) }
-
 // A year or a time of day, in the digits of any script that a grade may be in.
 pub fn has_date(line: Str) -> Bool {
   claim if line.size == 1 { not result }
@@ -263,7 +268,8 @@ pub fn begins_with_digit(line: Str) -> Bool {
 fn field_label(line: Str) -> Str? {
   claim if result is some(label) { label.size < line.size }
 
-  (label, value) = unicode.split_prefix_where(line, c => not is_colon(c))
-  if value.is_empty() { return none }
+  var label = line
+  for colon in colons { label = label.cut_text(colon).0 }
+  if label.size == line.size { return none }
   unicode.trim_where(label, c => c == '*' or c.is_space())
 }
