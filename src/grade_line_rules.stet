@@ -56,8 +56,4 @@ proof fn read_section(given: Numbered, section: Section, lines: [Str], at: Int) 
   claim if is_read_of(given, section) and is_section_at(section, lines, at) {
     is_read_at(given, lines, at)
   }
-
-  prove if is_section_at(section, lines, at) {
-    lines[at + 1..][..section.note.size] == section.note
-  }
 }

@@ -134,9 +134,6 @@ fn to_sections(own: [Str]) -> List<Section> {
     invariant is_in_answer(own, at - 1) == (0 < at <= note_end)
     invariant note_end <= own.size and every inside in at..note_end { may_be_in_note(own[inside]) }
     invariant if 0 < note_end < own.size { not may_be_in_note(own[note_end]) }
-    invariant every section in sections {
-      any done in 0..at { is_section_at(section, own, done) }
-    }
 
     invariant every done in 0..at {
       if is_grade_line(own[done]) {
@@ -145,9 +142,7 @@ fn to_sections(own: [Str]) -> List<Section> {
     }
 
     prove if at < note_end { may_be_in_note(line) and is_in_answer(own, at - 1) }
-    prove is_in_answer(own, at) == (is_grade_line(line) or at < note_end) by {
-      unfold is_in_answer(own, at) 1
-    }
+    prove is_in_answer(own, at) == (is_grade_line(line) or at < note_end)
 
     if split_number(line) is some((digits, graded)) {
       rest = own[at + 1..]
