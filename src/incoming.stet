@@ -24,6 +24,10 @@ pub fn parse(bytes: [u8]) -> Mail {
   spec parsed = mime.parse(bytes, mime.Limits {})
   claim result.bytes == bytes and identical(result.root, parsed.0)
   claim result.is_damaged == not parsed.1.is_empty()
+  claim identical(
+    result.whole_headers(),
+    if result.is_damaged { mime.Headers.parse(bytes) } else { parsed.0.headers },
+  )
 
   (root, problems) = mime.parse(bytes, mime.Limits {})
   is_damaged = not problems.is_empty()

@@ -290,9 +290,8 @@ fn Schedule.apply(edit self, review: Review) -> Outcome {
 
   if @applied.has(review.message_id) { return :already_applied }
 
-  // Every effect is worked out before any is stored. `effect` needs each card to be within the
-  // limits that the earlier replies set, so that the one which this reply adds is still there to be
-  // used.
+  // Every effect is worked out before any is stored, since `effect` is proved for a schedule that
+  // this reply hasn't touched. Its id then raises the limits by the one step that a card may grow.
   var effects = Map<Text, Effect>()
   for front, mark in review.marks {
     invariant every done: Text {
@@ -356,8 +355,8 @@ fn Schedule.effect(self, front: Str, mark: Mark, review: Review) -> Effect {
   was_due = @is_due(front, review.asked)
   if sm2.is_pass(mark.answer.grade) and not was_due { return :not_due }
 
-  // The limit on a card's ease grows with the replies applied. A Set holds fewer than this, so the
-  // ease times an interval fits in an Int.
+  // The limits on a card grow with the replies applied. No Set holds this many, and the proof needs
+  // that to see that an ease times an interval fits in an Int.
   prove @applied.size < 1 << 32
 
   // Only a due card's interval grows, and that one fits between two dates.
