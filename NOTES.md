@@ -56,6 +56,8 @@ Reading a grade:
   bracket that marks a number may be full-width.
 - `4.5`, `3-4`, `3 or 4` and `4/5` are all reported, and so is a later line that's only a grade.
   Punctuation or a line break after the grade starts a note, which may have digits.
+- An undated line such as `5 Jan, Ann wrote:` is a 5 if nothing was typed above it, and the
+  quotation below it has no `>` marks.
 - A line of only spaces or invisible characters is blank.
 
 Turning HTML into text:

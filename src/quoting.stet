@@ -114,7 +114,7 @@ pub fn split(lines: [Str]) -> Split {
   Split { own: lines, ending: [] }
 }
 
-// How many lines come before the first gap. A note never goes further than that.
+// How many lines come before the first that's blank or quoted. A note never goes further.
 pub fn paragraph_size(lines: [Str]) -> Size { lines.find_where(is_gap) else lines.size }
 
 pub fn is_gap(line: Str) -> Bool { line.is_empty() or is_quoted(line) }
